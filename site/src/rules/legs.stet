@@ -1,0 +1,54 @@
+// Why a jump goes wrong, and what a landing teaches.
+//
+// A body has legs. A mind has a habit, which is the legs that it expects to find. She picks the
+// effort that would be right for her habit, and the real legs deliver it.
+import ./spot { Spot }
+
+// The longest jump that a pair of legs can make, in centimeters.
+pub type Strength = Int where 320 <= it <= 500
+
+// How far uneven legs throw a jump to the left, in millimeters for each meter forward.
+pub type Pull = Int where 0 <= it <= 200
+
+pub data Legs { strength: Strength, pull: Pull }
+
+// The goalkeeper's kicking leg is stronger than her other one, so her body pulls to one side.
+pub table Body | legs: Legs {
+  tiny         | Legs { strength: 320, pull: 0 }
+  lanky        | Legs { strength: 500, pull: 200 }
+}
+
+// A landing closes one part in this many of the gap between a habit and the legs.
+const lesson_parts = 5
+
+// Where she really goes when she means to go by `intended`.
+pub fn misjudge(intended: Spot, habit: Legs, legs: Legs) -> Spot {
+  // Someone who knows her legs goes exactly where she means to.
+  claim if habit == legs { result == intended }
+
+  // Straight down the gym, she covers the same share of the legs' reach as she meant to of her own.
+  claim if intended.y == 0 { result.x == intended.x * legs.strength / habit.strength }
+
+  ahead = intended.scaled(legs.strength, habit.strength)
+  to_her_left = Spot { x: ahead.y, y: -ahead.x }
+  ahead.plus(to_her_left.scaled(legs.pull - habit.pull, 1000))
+}
+
+// Her habit after one more landing on these legs.
+pub fn learn(habit: Legs, legs: Legs) -> Legs {
+  claim is_closer(result.strength, habit.strength, legs.strength)
+  claim is_closer(result.pull, habit.pull, legs.pull)
+
+  Legs { strength: nudge(habit.strength, legs.strength), pull: nudge(habit.pull, legs.pull) }
+}
+
+// A wrong guess gets better without passing the truth, and a right one stays right.
+spec fn is_closer(now: Int, before: Int, truth: Int) -> Bool {
+  before < now <= truth or truth <= now < before or (before == truth and now == truth)
+}
+
+// The step is rounded up, so that the last of the gap closes too.
+fn nudge(guess: Int, truth: Int) -> Int {
+  step = (truth - guess).abs().ceil_div(lesson_parts)
+  if guess < truth { guess + step } else { guess - step }
+}
