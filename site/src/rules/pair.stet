@@ -1,0 +1,97 @@
+// The two pupils: who is in which body, what each has learned, and every jump that they've made.
+import ./legs { Body, Legs, learn, misjudge }
+import ./spot { Spot }
+
+pub table Pupil | title: Str | own_body: Body {
+  pip           | "Pip"      | :tiny
+  greta         | "Greta"    | :lanky
+}
+
+// `intended` is where the pupil meant to land, and `actual` is where she did.
+pub data Jump { pupil: Pupil, body: Body, takeoff: Spot, intended: Spot, actual: Spot }
+
+pub type Pair {
+  pub readonly is_swapped: Bool,
+  pub readonly jumps: List<Jump>,
+  pips_habit: Legs,
+  gretas_habit: Legs,
+}
+  // A pupil's aim comes from her own jumps, and from nothing else.
+  claim @pips_habit == taught_by(@jumps.filter(jump => jump.pupil == :pip), Body.tiny.legs)
+  claim @gretas_habit == taught_by(@jumps.filter(jump => jump.pupil == :greta), Body.lanky.legs)
+
+// The habit that these jumps leave in someone who began with `first`.
+spec fn taught_by(jumps: [Jump], first: Legs) -> Legs {
+  latest = jumps.last() else return first
+  learn(taught_by(jumps[..jumps.size - 1], first), latest.body.legs)
+}
+
+// Each begins in her own body, and knows it perfectly.
+pub fn Pair.new() -> Pair {
+  claim result.jumps.is_empty()
+  claim every pupil: Pupil { result.pupil_in(pupil.own_body) == pupil }
+
+  Pair { is_swapped: false, jumps: [], pips_habit: Body.tiny.legs, gretas_habit: Body.lanky.legs }
+}
+
+pub fn Pair.habit_of(self, pupil: Pupil) -> Legs {
+  match pupil {
+    :pip => @pips_habit
+    :greta => @gretas_habit
+  }
+}
+
+pub fn Pair.pupil_in(self, body: Body) -> Pupil {
+  if (body == :tiny) == @is_swapped { :greta } else { :pip }
+}
+
+pub fn Pair.body_of(self, pupil: Pupil) -> Body {
+  claim @pupil_in(result) == pupil
+
+  if @pupil_in(:tiny) == pupil { :tiny } else { :lanky }
+}
+
+pub fn Pair.swap(edit self) {
+  claim every body: Body { @pupil_in(body) != (old self).pupil_in(body) }
+  claim every pupil: Pupil { @habit_of(pupil) == (old self).habit_of(pupil) }
+  claim @jumps == old @jumps
+
+  @is_swapped = not @is_swapped
+}
+
+// The jump that this body would make. She never tries for more than she believes she can reach.
+pub fn Pair.foresee(self, body: Body, takeoff: Spot, pointed: Spot) -> Jump {
+  claim result.body == body and result.pupil == @pupil_in(body) and result.takeoff == takeoff
+
+  // The habit is the mind's and the strength is the body's, however often they've swapped.
+  claim result.actual
+    == takeoff.plus(misjudge(takeoff.way_to(result.intended), @habit_of(result.pupil), body.legs))
+      .kept_in_gym()
+
+  pupil = @pupil_in(body)
+  habit = @habit_of(pupil)
+  way = takeoff.way_to(pointed).limited_to(habit.strength)
+  actual = takeoff.plus(misjudge(way, habit, body.legs)).kept_in_gym()
+  Jump { pupil, body, takeoff, intended: takeoff.plus(way), actual }
+}
+
+pub fn Pair.jump(edit self, body: Body, takeoff: Spot, pointed: Spot) -> Jump {
+  claim result == (old self).foresee(body, takeoff, pointed)
+  claim @jumps == old @jumps + [result]
+  claim @is_swapped == old @is_swapped
+
+  // The one who jumped learns, and the one who watched doesn't.
+  claim @habit_of(result.pupil) == learn((old self).habit_of(result.pupil), body.legs)
+  claim every other: Pupil {
+    other == result.pupil or @habit_of(other) == (old self).habit_of(other)
+  }
+
+  jump = @foresee(body, takeoff, pointed)
+  match jump.pupil {
+    :pip => @pips_habit = learn(@pips_habit, body.legs)
+    :greta => @gretas_habit = learn(@gretas_habit, body.legs)
+  }
+
+  @jumps.push(jump)
+  jump
+}
