@@ -1,0 +1,108 @@
+// The apparatus that's laid out for each round of the test.
+import ./spot { Spot }
+
+// `width` and `depth` are in centimeters.
+pub table Kind | noun: Str      | width: Int | depth: Int | is_round: Bool {
+  start        | "start"        | 280        | 320        | false
+  finish       | "finish"       | 260        | 320        | false
+  mat          | "mat"          | 200        | 190        | false
+  bench        | "bench"        | 240        | 90         | false
+  vault        | "vaulting box" | 140        | 120        | false
+  drum         | "foam drum"    | 150        | 150        | true
+  hoop         | "hoop"         | 110        | 110        | true
+  charged      | "charged mat"  | 190        | 190        | true
+}
+
+pub data Piece { kind: Kind, center: Spot }
+
+// A landing this far past an edge still counts, since her toes are on.
+const toehold = 8
+
+pub fn Piece.holds(self, spot: Spot) -> Bool {
+  way = @center.way_to(spot)
+  (across, deep) = (@kind.width / 2 + toehold, @kind.depth / 2 + toehold)
+  if @kind.is_round { return way.x * way.x + way.y * way.y <= across * across }
+  way.x.abs() <= across and way.y.abs() <= deep
+}
+
+const strides = 40
+
+// Where a run by `way` ends. She pulls up at the edge rather than run off it.
+pub fn Piece.end_of_run(self, from: Spot, way: Spot) -> Spot {
+  claim if @holds(from) { @holds(result) }
+
+  for stride in reverse 1..=strides {
+    spot = from.plus(way.scaled(stride, strides))
+    if @holds(spot) { return spot }
+  }
+
+  from
+}
+
+pub table Round | number: Int | title: Str {
+  borrowed      | 1           | "Borrowed legs"
+  returned      | 2           | "Your own legs"
+  charged       | 3           | "Static"
+}
+
+pub const starting_spot = Spot { x: 270, y: 340 }
+pub const start_mat: Piece = piece(:start, 190, 300)
+pub const finish_mat: Piece = piece(:finish, 2270, 300)
+
+pub fn Round.pieces(self) -> List<Piece> {
+  match self {
+    :borrowed => borrowed_course
+    :returned => returned_course
+    :charged => charged_course
+  }
+}
+
+// This is none for the bare floor.
+pub fn Round.piece_at(self, spot: Spot) -> Piece? {
+  @pieces().first_where(piece => piece.holds(spot))
+}
+
+fn piece(kind: Kind, x: Int, y: Int) -> Piece { Piece { kind, center: Spot { x, y } } }
+
+const borrowed_course: List<Piece> = [
+  start_mat,
+  piece(:mat, 530, 330),
+  piece(:hoop, 790, 460),
+  piece(:mat, 820, 220),
+  piece(:bench, 1090, 360),
+  piece(:hoop, 1340, 170),
+  piece(:mat, 1400, 410),
+  piece(:vault, 1630, 260),
+  piece(:hoop, 1880, 440),
+  piece(:bench, 1920, 230),
+  finish_mat,
+]
+
+const returned_course: List<Piece> = [
+  start_mat,
+  piece(:mat, 530, 270),
+  piece(:hoop, 790, 150),
+  piece(:bench, 820, 390),
+  piece(:drum, 1070, 220),
+  piece(:hoop, 1250, 460),
+  piece(:vault, 1350, 200),
+  piece(:drum, 1540, 410),
+  piece(:hoop, 1720, 170),
+  piece(:vault, 1820, 420),
+  piece(:drum, 1990, 220),
+  finish_mat,
+]
+
+const charged_course: List<Piece> = [
+  start_mat,
+  piece(:hoop, 500, 150),
+  piece(:vault, 520, 410),
+  piece(:charged, 770, 290),
+  piece(:hoop, 1030, 460),
+  piece(:bench, 1080, 190),
+  piece(:drum, 1320, 390),
+  piece(:charged, 1600, 290),
+  piece(:hoop, 1870, 140),
+  piece(:vault, 1900, 400),
+  finish_mat,
+]
