@@ -1,0 +1,112 @@
+// The obstacle test. In each round the lanky body crosses the gym, and then the tiny one.
+import ./course { Kind, Piece, Round, start_mat, starting_spot }
+import ./legs { Body }
+import ./pair { Jump, Pair, Pupil }
+import ./spot { Spot }
+
+pub type Phase = lining_up | crossing | across
+
+// A jump as the coach wrote it down. `surface` is none if she fell on the floor.
+pub data Entry { jump: Jump, round: Round, surface: Kind?, has_star: Bool }
+
+pub data Run { from: Spot, to: Spot, is_cut_short: Bool }
+pub type Move = run(Run) | leap(Entry)
+
+pub type Exam {
+  pub readonly pair: Pair = Pair(),
+  pub readonly phase: Phase = :lining_up,
+  pub readonly round: Round = :borrowed,
+  pub readonly runner: Body = :lanky,
+  pub readonly place: Spot = starting_spot,
+  pub readonly footing: Piece = start_mat,
+  pub readonly entries: List<Entry> = [],
+  emptied_hoops: List<Piece> = [],
+}
+  // The coach has exactly one entry for each jump, in order.
+  claim @entries.map(entry => entry.jump) == @pair.jumps
+  // The runner is never left standing on the floor.
+  claim @footing.holds(@place)
+
+pub fn Exam.new() -> Exam {
+  claim result.entries.is_empty()
+
+  Exam {}
+}
+
+pub fn Exam.pupil(self) -> Pupil { @pair.pupil_in(@runner) }
+
+pub fn Exam.is_over(self) -> Bool {
+  @phase == :across and @round == :charged and @runner == :tiny
+}
+
+// Each hoop holds a star for each runner.
+pub fn Exam.has_star_on(self, piece: Piece) -> Bool {
+  piece.kind == :hoop and not @emptied_hoops.has(piece)
+}
+
+// What pointing there would do. She runs to a spot on the piece that she's on, and jumps to any
+// other.
+pub fn Exam.foresee(self, pointed: Spot) -> Move {
+  jump = @pair.foresee(@runner, @place, pointed)
+  if @footing.holds(pointed) {
+    to = @footing.end_of_run(@place, @place.way_to(jump.actual))
+    return :run(Run { from: @place, to, is_cut_short: to != jump.actual })
+  }
+
+  piece = @round.piece_at(jump.actual)
+  has_star = piece is some(found) and @has_star_on(found)
+  :leap(Entry { jump, round: @round, surface: piece?.kind, has_star })
+}
+
+// Sends the runner toward a spot. This is none if nobody is crossing.
+pub fn Exam.point(edit self, pointed: Spot) -> Move? {
+  claim result == if old @phase == :crossing { some((old self).foresee(pointed)) } else { none }
+  claim if result is some(:leap(entry)) {
+    @entries == old @entries + [entry]
+  } else {
+    @entries == old @entries and identical(@pair, old @pair)
+  }
+
+  if @phase != :crossing { return none }
+  move = @foresee(pointed)
+  match move {
+    :run(run) => @place = run.to
+    :leap(entry) => {
+      jump = @pair.jump(@runner, @place, pointed)
+      @entries.push(entry)
+      @land(jump.actual)
+    }
+  }
+
+  move
+}
+
+// After a fall, she goes back to where she took off.
+fn Exam.land(edit self, spot: Spot) {
+  piece = @round.piece_at(spot) else return
+  (@footing, @place) = (piece, spot)
+  if @has_star_on(piece) { @emptied_hoops.push(piece) }
+  if piece.kind == :charged { @pair.swap() }
+  if piece.kind == :finish { @phase = :across }
+}
+
+// Calls the next runner to the start. Each round begins with a swap.
+pub fn Exam.call_next(edit self) {
+  claim @entries == old @entries
+
+  if @phase == :crossing or @is_over() { return }
+  if @phase == :across and @runner == :lanky {
+    @runner = :tiny
+  } else {
+    if @phase == :across {
+      @round = if @round == :borrowed { :returned } else { :charged }
+    }
+
+    @runner = :lanky
+    @pair.swap()
+  }
+
+  @phase = :crossing
+  (@footing, @place) = (start_mat, starting_spot)
+  @emptied_hoops.clear()
+}

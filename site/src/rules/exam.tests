@@ -1,0 +1,79 @@
+import ./players { corrected, cross, next_point }
+
+const first_mat = Spot { x: 530, y: 330 }
+
+fn begun() -> Exam {
+  var exam = Exam()
+  exam.call_next()
+  exam
+}
+
+test "nobody moves before the first swap" {
+  var exam = Exam()
+  expect exam.point(first_mat) is none
+}
+
+test "pointing straight at the first mat is a fall, which still teaches her" {
+  var exam = begun()
+  _ = exam.point(first_mat)
+  expect exam.entries.size == 1 and exam.entries[0].surface is none
+  expect exam.place == starting_spot
+  expect exam.pair.habit_of(:pip).strength == 356
+}
+
+test "a run is misjudged too, but isn't a jump" {
+  var exam = begun()
+  _ = exam.point(Spot { x: 206, y: 340 })
+  expect exam.place == Spot { x: 170, y: 360 }
+  expect exam.entries.is_empty() and exam.pair.habit_of(:pip).strength == 320
+}
+
+test "a hoop gives its star only once" {
+  var exam = begun()
+  while exam.footing.kind != :hoop { _ = exam.point(next_point(exam)) }
+  hoop = exam.footing.center
+  _ = exam.point(corrected(exam, first_mat))
+  _ = exam.point(corrected(exam, hoop))
+  expect exam.footing.kind == :hoop
+  expect exam.entries.map(entry => entry.has_star) == [false, true, false, false]
+}
+
+test "the next runner isn't called while someone is crossing" {
+  var exam = begun()
+  exam.call_next()
+  expect exam == begun()
+}
+
+test "every star can be had without a fall, and the pupils swap as they go" {
+  var exam = Exam(), starters = List<Text>()
+  while not exam.is_over() {
+    exam.call_next()
+    starters.push("{exam.round.number} {exam.pupil().name} {exam.runner.name}")
+    cross(edit exam)
+  }
+
+  expect starters
+    == ["1 pip lanky", "1 greta tiny", "2 greta lanky", "2 pip tiny", "3 pip lanky", "3 greta tiny"]
+  expect exam.entries.count(entry => entry.has_star) == 18
+  expect exam.entries.all(entry => entry.surface is not none)
+
+  // The third and the seventh landings of the last crossing are on charged mats.
+  expect exam.entries[exam.entries.size - 10..].map(entry => entry.jump.pupil)
+    == [:greta, :greta, :greta, :pip, :pip, :pip, :pip, :greta, :greta, :greta]
+
+  over = copy exam
+  exam.call_next()
+  expect exam == over
+}
+
+test "wild pointing never leaves her unable to finish" (ways: List<(i8, i8)>) {
+  var exam = Exam()
+  while not exam.is_over() {
+    exam.call_next()
+    for way in ways {
+      _ = exam.point(exam.place.plus(Spot { x: Int(way.0) * 4, y: Int(way.1) * 2 }))
+    }
+
+    cross(edit exam)
+  }
+}

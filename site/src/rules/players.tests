@@ -1,0 +1,43 @@
+// A practiced player, for tests that have to get across the gym.
+import ./course { Piece }
+import ./exam { Exam }
+import ./spot { Spot }
+
+// Where to point so that she lands on `goal`. It's found by trial, as a person would find it.
+pub fn corrected(exam: Exam, goal: Spot) -> Spot {
+  var pointed = goal
+  for _ in 0..12 {
+    jump = exam.pair.foresee(exam.runner, exam.place, pointed)
+    pointed = jump.intended.plus(jump.actual.way_to(goal).scaled(2, 3))
+  }
+
+  pointed.kept_in_gym()
+}
+
+// Where to point next, so as to visit every piece in turn.
+pub fn next_point(exam: Exam) -> Spot {
+  pieces = exam.round.pieces()
+  goal = pieces[(pieces.find(exam.footing) else panic("she's off the course")) + 1]
+  pointed = corrected(exam, goal.center)
+  if exam.foresee(pointed) is :leap(entry) and is_well_inside(goal, entry.jump.actual) {
+    return pointed
+  }
+
+  // The goal is too far, so she runs toward the edge first.
+  edge = exam.footing.end_of_run(exam.footing.center, exam.footing.center.way_to(goal.center))
+  exam.footing.center.plus(exam.footing.center.way_to(edge).scaled(19, 20))
+}
+
+// A pointer is only good to a pixel or so, which mustn't decide a landing.
+fn is_well_inside(piece: Piece, spot: Spot) -> Bool {
+  piece.holds(piece.center.plus(piece.center.way_to(spot).scaled(5, 4)))
+}
+
+pub fn cross(edit exam: Exam) {
+  for _ in 0..40 {
+    if exam.phase == :across { return }
+    _ = exam.point(next_point(exam))
+  }
+
+  panic("she's stuck on the {exam.footing.kind.noun} at {exam.place.x}")
+}
