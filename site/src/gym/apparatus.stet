@@ -1,0 +1,93 @@
+// Each piece's top is drawn exactly where it can be landed on, and its side hangs below that.
+import ../rules/course { Kind, Piece }
+import ./picture { foreshortening, project }
+
+data Paint { top: Literal, side: Literal, height: F64 }
+
+table paint_of(kind: Kind) -> Paint {
+  :start or :finish => Paint { top: "#5b6b9e", side: "#404d78", height: 14.0 }
+  :mat              => Paint { top: "#4f9be0", side: "#3373b3", height: 16.0 }
+  :bench            => Paint { top: "#b9733a", side: "#8a5026", height: 10.0 }
+  :vault            => Paint { top: "#a1513c", side: "#7a3929", height: 12.0 }
+  :drum             => Paint { top: "#f0785a", side: "#c4523a", height: 28.0 }
+  :hoop             => Paint { top: "#fff3c9", side: "#e0433f", height: 0.0 }
+  :charged          => Paint { top: "#8a63e8", side: "#6142b5", height: 16.0 }
+}
+
+pub view Apparatus(piece: Piece, has_star: Bool) {
+  live paint = paint_of(piece.kind)
+  live rx = F64(piece.kind.width) / 2.0
+  live ry = F64(piece.kind.depth) / 2.0 * foreshortening
+
+  <g class="piece" data-kind={piece.kind.name} transform="translate({project(piece.center).svg()})">
+    match piece.kind {
+      :bench => <BenchLegs rx={@rx} ry={@ry}/>
+      :vault => <VaultStack rx={@rx} ry={@ry}/>
+      else => {}
+    }
+    match piece.kind {
+      :hoop => <Hoop rx={@rx} ry={@ry} paint={@paint}/>
+      :drum | :charged => <Disc rx={@rx} ry={@ry} paint={@paint}/>
+      else => <Slab rx={@rx} ry={@ry} paint={@paint}/>
+    }
+    match piece.kind {
+      :start => <text class="lettering" y="74">"START"</text>
+      :finish => <FinishMarkings/>
+      :charged => <path class="bolt" d="M22-36L-38 6h30L-22 36L38-8H8z"/>
+      else => {}
+    }
+    if has_star {
+      <path class="star" d="M0-52l7 15l16 2l-12 11l3 16l-14-8l-14 8l3-16l-12-11l16-2z"/>
+    }
+  </g>
+}
+
+view Slab(rx: F64, ry: F64, paint: Paint) {
+  <g transform="translate({-rx} {-ry})">
+    <rect class="shadow" x="6" y={paint.height + 6.0} width={rx * 2.0} height={ry * 2.0} rx="12"/>
+    <rect width={rx * 2.0} height={ry * 2.0 + paint.height} rx="10" fill={paint.side}/>
+    <rect class="top" width={rx * 2.0} height={ry * 2.0} rx="10" fill={paint.top}/>
+    <rect class="stitches" x="8" y="7" width={rx * 2.0 - 16.0} height={ry * 2.0 - 14.0} rx="6"/>
+  </g>
+}
+
+view Disc(rx: F64, ry: F64, paint: Paint) {
+  <ellipse class="shadow" cx="6" cy={paint.height + 6.0} rx={rx} ry={ry}/>
+  <path d="M{-rx} 0v{paint.height}a{rx} {ry} 0 0 0 {rx * 2.0} 0V0z" fill={paint.side}/>
+  <ellipse class="top" rx={rx} ry={ry} fill={paint.top}/>
+  <ellipse class="stitches" rx={rx - 9.0} ry={ry - 7.0}/>
+}
+
+view Hoop(rx: F64, ry: F64, paint: Paint) {
+  <ellipse class="shadow" cx="2" cy="5" rx={rx + 3.0} ry={ry + 2.0}/>
+  <ellipse class="top" rx={rx} ry={ry} fill={paint.top} stroke={paint.side} stroke-width="7"/>
+  <ellipse rx={rx} ry={ry} fill="none" stroke="#fff" stroke-width="7" stroke-dasharray="9 26"/>
+}
+
+view BenchLegs(rx: F64, ry: F64) {
+  <rect class="shadow" x={6.0 - rx} y={ry} width={rx * 2.0} height="34" rx="10"/>
+  <path d="M{28.0 - rx} {ry}v32M{rx - 28.0} {ry}v32" stroke="#74411d" stroke-width="16"/>
+}
+
+view VaultStack(rx: F64, ry: F64) {
+  <rect class="shadow" x={-rx} width={rx * 2.0 + 14.0} height={ry + 58.0} rx="10"/>
+  <path
+    d="M{3.0 - rx} {ry}l-8 52H{rx + 5.0}l-8-52z"
+    fill="#d9a05e"
+    stroke="#a9713a"
+    stroke-width="2"
+  />
+  <path d="M{-rx} {ry + 32.0}H{rx}" stroke="#a9713a" stroke-width="2"/>
+  <path d="M-14 {ry + 22.0}h28m-28 20h28" stroke="#74411d" stroke-width="6" stroke-linecap="round"/>
+}
+
+view FinishMarkings() {
+  <path
+    d="M-106-84V84M-92-70V84"
+    stroke="#fff"
+    stroke-width="14"
+    stroke-dasharray="14"
+    opacity="0.8"
+  />
+  <text class="lettering" x="16" y="74">"FINISH"</text>
+}
