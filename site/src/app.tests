@@ -9,3 +9,8 @@ test "the first course is drawn where the rules have it" {
   expect tab.attribute(css("[data-kind=vault] .top"), "width") == "140"
   expect tab.attribute(css("[data-kind=vault] .top"), "height") == "72"
 }
+
+test "each pupil begins in her own body" {
+  tab = open_tab("/")
+  expect tab.count(css(".figure.tiny.pip")) == 1 and tab.count(css(".figure.lanky.greta")) == 1
+}
