@@ -1,0 +1,131 @@
+// How a move is acted out. The rules have already decided it, and nothing here can change that.
+import math { pi }
+import ../rules/exam { Entry, Move, Run }
+import ../rules/pair { Jump, Pupil }
+import ../rules/spot { Spot }
+import ./picture { Point, project }
+import ./pose { Stance, airborne, crouch, ready, sprawl, triumph }
+
+pub type Act =
+  | resting
+  | running(Run)
+  | teetering(Run)
+  | crouching(Jump)
+  | flying(Jump)
+  | landing(Entry)
+  | sprawling(Jump)
+  | swapping
+
+// What's seen before a move takes effect.
+pub fn leading_to(move: Move) -> List<Act> {
+  match move {
+    :run(run) => [:running(run)]
+    :leap(entry) => [:crouching(entry.jump), :flying(entry.jump)]
+  }
+}
+
+// What's seen afterward.
+pub fn following(move: Move) -> List<Act> {
+  match move {
+    :run(run) => if run.is_cut_short { [:teetering(run)] } else { [] }
+    :leap(entry) if entry.surface is none => {
+      way_back = Run { from: entry.jump.actual, to: entry.jump.takeoff, is_cut_short: false }
+      [:sprawling(entry.jump), :running(way_back)]
+    }
+    :leap(entry) if entry.surface is some(:charged) => [:swapping]
+    :leap(entry) => [:landing(entry)]
+  }
+}
+
+pub fn Act.milliseconds(self) -> F64 {
+  match self {
+    :resting => 0.0
+    :running(run) => 160.0 + F64(run.from.way_to(run.to).length()) * 1.4
+    :crouching(_) => 170.0
+    :flying(jump) => 450.0 + length_of(jump) * 0.8
+    :teetering(_) | :landing(_) | :sprawling(_) => 750.0
+    :swapping => 1400.0
+  }
+}
+
+// The runner's stance when `progress`, from 0 to 1, of the act has gone by.
+pub fn Act.stance(self, progress: F64, pupil: Pupil, place: Spot) -> Stance {
+  still = Stance { ground: project(place), pose: ready(pupil) }
+  match self {
+    :resting => still
+    :running(run) => Stance {
+      ground: between(run.from, run.to, progress),
+      pose: pose.running(progress * @milliseconds() / 45.0),
+      faces_back: run.to.x < run.from.x,
+    }
+    :teetering(run) => Stance {
+      ..still,
+      pose: still.pose.toward(pose.teetering(progress * 14.0), arch(progress) * 2.0),
+      faces_back: run.to.x < run.from.x,
+      mood: :alarmed,
+    }
+    :crouching(jump) => Stance {
+      ..still,
+      pose: still.pose.toward(crouch, progress),
+      faces_back: is_backward(jump),
+    }
+    :flying(jump) => in_flight(jump, progress)
+    :landing(entry) => on_landing(entry.jump, progress)
+    :sprawling(jump) => on_falling(jump, progress)
+    :swapping => Stance {
+      ..still,
+      pose: still.pose.toward(pose.teetering(progress * 40.0), arch(progress) * 3.0),
+      lift: arch(progress) * 26.0,
+      mood: :alarmed,
+    }
+  }
+}
+
+// Pip turns a somersault and Greta dives, whichever body they're in.
+fn in_flight(jump: Jump, progress: F64) -> Stance {
+  Stance {
+    ground: between(jump.takeoff, jump.actual, progress),
+    pose: crouch.toward(airborne(jump.pupil), arch(progress) * 1.8),
+    lift: arch(progress) * (30.0 + length_of(jump) * 0.28),
+    spin: match jump.pupil {
+      :pip => eased(progress) * 360.0
+      :greta => arch(progress) * 72.0
+    },
+    faces_back: is_backward(jump),
+    mood: if jump.intended.way_to(jump.actual).length() > 45 { :alarmed } else { :glad },
+  }
+}
+
+// She absorbs the landing, celebrates it, and gets ready again.
+fn on_landing(jump: Jump, progress: F64) -> Stance {
+  rising = crouch.toward(triumph(jump.pupil), progress * 4.0)
+  Stance {
+    ground: project(jump.actual),
+    pose: rising.toward(ready(jump.pupil), progress * 4.0 - 3.0),
+    faces_back: is_backward(jump),
+    mood: :glad,
+  }
+}
+
+fn on_falling(jump: Jump, progress: F64) -> Stance {
+  Stance {
+    ground: project(jump.actual),
+    pose: crouch.toward(sprawl, progress * 6.0),
+    lift: arch(min(progress * 3.0, 1.0)) * 18.0,
+    faces_back: is_backward(jump),
+    mood: :dazed,
+  }
+}
+
+fn length_of(jump: Jump) -> F64 { F64(jump.takeoff.way_to(jump.actual).length()) }
+
+fn is_backward(jump: Jump) -> Bool { jump.actual.x < jump.takeoff.x }
+
+fn between(from: Spot, to: Spot, share: F64) -> Point {
+  project(from) + (project(to) - project(from)) * share
+}
+
+// This rises from 0 to 1 and falls again, as a thrown ball does.
+pub fn arch(progress: F64) -> F64 { 4.0 * progress * (1.0 - progress) }
+
+pub fn eased(progress: F64) -> F64 { (1.0 - (progress * pi).cos()) / 2.0 }
