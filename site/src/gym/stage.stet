@@ -1,24 +1,31 @@
-import ../rules/course { Round }
+import ../game
+import ./aim
 import ./apparatus { Apparatus }
-import ../rules/pair { Pupil }
-import ./figure { Figure }
-import ./pose
+import ./camera
+import ./cast { Cast }
+import ./interlude { Interlude }
 import ./picture
 import ./scenery { Scenery }
 
 pub view Stage() {
-  <svg id="gym" viewBox="0 0 1400 {picture.height}" role="img" aria-label="The gym">
-    <Scenery/>
-    for i, piece in Round.borrowed.pieces() key i {
-      <Apparatus piece={piece} has_star={piece.kind == :hoop}/>
-    }
-    for i, pupil in Pupil.all key i {
-      ground = picture.Point { x: 130.0 + 140.0 * F64(i), y: 460.0 }
-      <Figure
-        body={pupil.own_body}
-        pupil={pupil}
-        stance={pose.Stance { ground, pose: pose.ready(pupil) }}
-      />
-    }
-  </svg>
+  <div class="stage">
+    <svg
+      id="gym"
+      viewBox="{camera.left.round_to(1)} 0 {camera.width} {picture.height}"
+      role="img"
+      aria-label="The gym"
+      on.pointerdown={aim.press(event)}
+      on.pointermove={aim.follow(event)}
+      on.pointerup={aim.release(event)}
+      on.pointerleave={aim.cancel()}
+      on.pointercancel={aim.cancel()}
+    >
+      <Scenery/>
+      for i, piece in game.exam.round.pieces() key i {
+        <Apparatus piece={piece} has_star={game.exam.has_star_on(piece)}/>
+      }
+      <Cast/>
+    </svg>
+    if game.is_between_crossings { <Interlude/> }
+  </div>
 }

@@ -1,0 +1,48 @@
+// The test that's under way, and the act that's being shown.
+import ./gym/acts { Act }
+import ./rules/exam as rules { Exam }
+import ./rules/spot { Spot }
+
+pub var exam = Exam()
+pub var act = Act.resting
+pub var progress = 0.0
+
+pub live stance = @act.stance(@progress, @exam.pupil(), @exam.place)
+
+// A quick player needn't wait while she celebrates a landing.
+pub live is_listening = @exam.phase == :crossing and @act is :resting | :landing(_)
+pub live is_between_crossings = @exam.phase != :crossing and @act is :resting
+
+pub fn point(spot: Spot) {
+  if @is_listening { make_move(spot) }
+}
+
+action make_move(spot: Spot) {
+  restart if running
+
+  move = @exam.foresee(spot)
+  await perform(acts.leading_to(move))
+  _ = @exam.point(spot)
+  await perform(acts.following(move))
+}
+
+pub action call_next() {
+  skip if running
+
+  was_swapped = @exam.pair.is_swapped
+  @exam.call_next()
+  if @exam.pair.is_swapped != was_swapped { await perform([:swapping]) }
+}
+
+fn perform(script: List<Act>) {
+  for next in script {
+    (@act, @progress) = (next, 0.0)
+    began = Clock.monotonic()
+    while @progress < 1.0 {
+      _ = await Window.next_frame()
+      @progress = min(F64((Clock.monotonic() - began).ms()) / next.milliseconds(), 1.0)
+    }
+  }
+
+  @act = :resting
+}

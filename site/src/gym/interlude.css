@@ -1,0 +1,32 @@
+.interlude {
+  display: grid;
+  justify-items: start;
+  gap: 0.8rem;
+  padding: 1.25rem 1.5rem 1.5rem;
+  background: var(--paper);
+  color: var(--ink);
+  animation: arrive 0.3s ease-out;
+}
+
+h2 { font-size: 1.5rem; font-weight: 800; }
+p { font-size: 1.05rem; }
+button { padding: 0.7rem 1.4rem; font-size: 1.05rem; }
+
+/* Where there's room, the card lies over the part of the gym that the pupils aren't in. */
+@media (min-width: 44rem) and (min-aspect-ratio: 6/5) {
+  .interlude {
+    position: absolute;
+    top: 50%;
+    left: 6%;
+    width: min(29rem, 47%);
+    translate: 0 -50%;
+    border-radius: 16px;
+    box-shadow: 0 10px 40px #2d243855;
+  }
+
+  .opening { left: 38%; width: min(29rem, 58%); }
+}
+
+@keyframes arrive {
+  from { opacity: 0; }
+}

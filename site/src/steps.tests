@@ -1,0 +1,51 @@
+// What a player does, for the page tests to share.
+import test_tabs { BrowserTab, css, open_tab, wait }
+import ./gym/picture { project }
+import ./rules/exam { Exam }
+import ./rules/players
+import ./rules/spot { Spot }
+
+pub fn gym() -> Text { css("#gym") }
+
+// Opens the page and swaps them, so that Pip is at (270, 340) in the lanky body.
+pub fn begin() -> BrowserTab {
+  tab = open_tab("/")
+  tab.set_frame_rate(4)
+  tab.click("Swap bodies")
+  settle()
+  tab
+}
+
+pub fn settle() { wait(5s) }
+
+pub fn hover(tab: BrowserTab, x: Int, y: Int) {
+  point = project(Spot { x, y })
+  tab.point_at(gym(), point.x, point.y)
+}
+
+pub fn click(tab: BrowserTab, x: Int, y: Int) {
+  hover(tab, x, y)
+  tab.pointer_down()
+  tab.pointer_up()
+}
+
+pub fn send(tab: BrowserTab, x: Int, y: Int) {
+  click(tab, x, y)
+  settle()
+}
+
+// Plays a crossing without a fall. `twin` is the test's own copy of the exam.
+pub fn cross(tab: BrowserTab, edit twin: Exam) {
+  while twin.phase == :crossing {
+    pointed = players.next_point(twin)
+    send(tab, pointed.x, pointed.y)
+    _ = twin.point(pointed)
+  }
+}
+
+pub fn attributes(tab: BrowserTab, selector: Str, names: [Str]) -> Text {
+  names.map(name => tab.attribute(css(selector), name) else "missing").join(" ")
+}
+
+// Where the lanky body stands in the picture.
+pub fn feet(tab: BrowserTab) -> Text { attributes(tab, ".figure.lanky .shadow", ["cx", "cy"]) }
