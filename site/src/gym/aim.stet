@@ -3,13 +3,22 @@ import ../game
 import ./camera
 import ./picture { Point }
 
+// These are in the picture's units.
+const key_step = 10.0
+const fine_key_step = 2.0
+const first_key_aim = 200.0
+
 // This is measured from the view's corner, so that it stays under the mouse as the camera moves.
 var pointer: Point? = none
 
 // The mouse or the finger that's down. She goes when it lifts, so a finger can aim first.
 var pressed_id: Int? = none
 
+pub var shows_landing = false
+
 pub live spot = @pointer.map(point => (point + Point { x: camera.left }).on_floor())
+
+pub fn show_landing(is_shown: Bool) { @shows_landing = is_shown }
 
 pub fn follow(event: PointerEvent) {
   if @pressed_id is some(id) and id != event.id { return }
@@ -32,6 +41,29 @@ pub fn release(event: PointerEvent) {
 }
 
 pub fn cancel() { (@pointer, @pressed_id) = (none, none) }
+
+pub fn press_key(event: KeyEvent) {
+  if event.ctrl or event.alt or event.meta { return }
+  step = if event.shift { fine_key_step } else { key_step }
+  match event.key {
+    "ArrowLeft" => nudge(Point { x: -step })
+    "ArrowRight" => nudge(Point { x: step })
+    "ArrowUp" => nudge(Point { y: -step * picture.foreshortening })
+    "ArrowDown" => nudge(Point { y: step * picture.foreshortening })
+    "Enter" | " " if @pointer is none => nudge(Point {})
+    "Enter" | " " => if not event.repeat { go() }
+    else => return
+  }
+
+  event.prevent_default()
+}
+
+// The first key brings up the target, just ahead of her.
+fn nudge(by: Point) {
+  ahead = picture.project(game.exam.place) + Point { x: first_key_aim - camera.left }
+  moved = (@pointer else ahead) + by
+  @pointer = Point { x: moved.x.clamp(0.0, camera.width), y: moved.y.clamp(0.0, picture.height) }
+}
 
 fn go() {
   if @spot is some(spot) { game.point(spot) }

@@ -14,3 +14,5 @@ svg {
   -webkit-user-select: none;
   -webkit-tap-highlight-color: transparent;
 }
+
+.stage:has(svg:focus-visible) { outline: 3px solid var(--primary); }

@@ -3,6 +3,7 @@ import ./aim
 import ./apparatus { Apparatus }
 import ./camera
 import ./cast { Cast }
+import ./chalk { PastJumps, Target }
 import ./interlude { Interlude }
 import ./picture
 import ./scenery { Scenery }
@@ -12,8 +13,11 @@ pub view Stage() {
     <svg
       id="gym"
       viewBox="{camera.left.round_to(1)} 0 {camera.width} {picture.height}"
-      role="img"
-      aria-label="The gym"
+      role="application"
+      aria-label="The gym. The arrow keys aim, and Enter goes."
+      tabindex="0"
+      autofocus={game.exam.phase == :crossing}
+      on.keydown={aim.press_key(event)}
       on.pointerdown={aim.press(event)}
       on.pointermove={aim.follow(event)}
       on.pointerup={aim.release(event)}
@@ -24,7 +28,11 @@ pub view Stage() {
       for i, piece in game.exam.round.pieces() key i {
         <Apparatus piece={piece} has_star={game.exam.has_star_on(piece)}/>
       }
+      <PastJumps/>
       <Cast/>
+      if game.is_listening and aim.spot is some(pointed) {
+        <Target pointed={pointed} shows_landing={aim.shows_landing}/>
+      }
     </svg>
     if game.is_between_crossings { <Interlude/> }
   </div>

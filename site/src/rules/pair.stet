@@ -10,6 +10,8 @@ pub table Pupil | title: Str | own_body: Body {
 // `intended` is where the pupil meant to land, and `actual` is where she did.
 pub data Jump { pupil: Pupil, body: Body, takeoff: Spot, intended: Spot, actual: Spot }
 
+pub fn Jump.intended_length(self) -> Int { @takeoff.way_to(@intended).length() }
+
 pub type Pair {
   pub readonly is_swapped: Bool,
   pub readonly jumps: List<Jump>,
