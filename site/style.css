@@ -4,12 +4,15 @@
 
 :root {
   --radius: 12px;
+  --font-size: 1rem;
   --font-heading: ui-rounded, "Arial Rounded MT Bold", "Trebuchet MS", var(--font-sans);
   --ink: #2d2438;
   --paper: #fffdf6;
 }
 
 html, body { background: light-dark(#fbf5e8, #1d1a24); }
+
+h2, h3, h4, p, figure { margin: 0; }
 
 /* A color belongs to a mind, and follows her from body to body. */
 .pip { --mind: #c92a6d; --mind-text: light-dark(#c92a6d, #ff8fbb); }

@@ -1,4 +1,5 @@
 import ./gym/aim
+import ./gym/sidelines { Sidelines }
 import ./gym/stage { Stage }
 
 view Page() {
@@ -16,5 +17,6 @@ view Page() {
       </label>
     </header>
     <Stage/>
+    <Sidelines/>
   </main>
 }

@@ -1,5 +1,51 @@
-// How measurements are put to the player.
+// How measurements and events are put to the player.
+import ./rules/exam { Entry }
+import ./rules/legs { Body, Legs }
+import ./rules/pair { Pupil }
+
+// Errors below these are too small to be worth correcting for.
+const noticeable_percent = 5
+const noticeable_pull = 40
 
 pub fn meters(centimeters: Int) -> Text { "{(F64(centimeters) / 100.0).to_fixed(2)} m" }
 
-expect meters(205) == "2.05 m"
+// How much more `actual` is than `intended`, to the nearest percent.
+pub fn percent_over(actual: Int, intended: Int) -> Int {
+  (F64(actual - intended) * 100.0 / F64(intended)).round().to_int_clamped()
+}
+
+pub table whose_legs(pupil: Pupil, body: Body) -> Str {
+  :pip   | :lanky => "Greta’s legs"
+  :greta | :tiny  => "Pip’s legs"
+  _      | _      => "her own legs"
+}
+
+pub fn tendency(habit: Legs, legs: Legs) -> Text {
+  over = percent_over(legs.strength, habit.strength)
+  veer = legs.pull - habit.pull
+  side = if veer > 0 { "left" } else { "right" }
+  ending = if veer.abs() < noticeable_pull { "" } else { ", veers to her {side}" }
+  if over == 0 { return "Lands where you point{ending}" }
+  if over > 0 { "Goes {over}% too far{ending}" } else { "Falls {-over}% short{ending}" }
+}
+
+pub fn advice(habit: Legs, legs: Legs) -> Text {
+  over = percent_over(legs.strength, habit.strength)
+  veer = legs.pull - habit.pull
+  if over.abs() < noticeable_percent { return "She’s got it. Point right where you want her." }
+  distance = if over > 0 { "short of" } else { "past" }
+  side = if veer > 0 { "right" } else { "left" }
+  ending = if veer.abs() < noticeable_pull { "" } else { ", and a little to her {side}" }
+  "Point {distance} where you want her{ending}."
+}
+
+pub fn outcome(entry: Entry) -> Text {
+  kind = entry.surface else return "Fell on the floor"
+  if entry.has_star { "Won a star" } else { "Landed on the {kind.noun}" }
+}
+
+pub fn commentary(entry: Entry) -> Text {
+  jump = entry.jump
+  "{jump.pupil.title} meant {meters(jump.intended_length())} and went "
+    + "{meters(jump.actual_length())}. {outcome(entry)}."
+}

@@ -6,7 +6,7 @@ import ./acts { Act, arch, eased }
 import ./figure { Figure, NameTag, head_of }
 import ./picture { Point }
 
-const waiting_spot = Spot { x: 125, y: 270 }
+const waiting_spot = Spot { x: 120, y: 335 }
 const resting_spot = Spot { x: 2370, y: 170 }
 const tag_height = 56.0
 

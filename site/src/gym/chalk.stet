@@ -9,9 +9,7 @@ const jumps_shown = 3
 
 // For each of her latest jumps, a line goes from where she meant to land to where she did.
 pub view PastJumps() {
-  live jumps = game.exam.entries
-    .filter(entry => entry.round == game.exam.round and entry.jump.body == game.exam.runner)
-    .map(entry => entry.jump)
+  live jumps = game.exam.this_crossing().map(entry => entry.jump)
 
   for i in max(@jumps.size - jumps_shown, 0)..@jumps.size {
     jump = @jumps.get(i) else continue

@@ -39,6 +39,10 @@ pub fn Exam.is_over(self) -> Bool {
   @phase == :across and @round == :charged and @runner == :tiny
 }
 
+pub fn Exam.this_crossing(self) -> List<Entry> {
+  @entries.filter(entry => entry.round == @round and entry.jump.body == @runner)
+}
+
 // Each hoop holds a star for each runner.
 pub fn Exam.has_star_on(self, piece: Piece) -> Bool {
   piece.kind == :hoop and not @emptied_hoops.has(piece)

@@ -52,3 +52,12 @@ fn nudge(guess: Int, truth: Int) -> Int {
   step = (truth - guess).abs().ceil_div(lesson_parts)
   if guess < truth { guess + step } else { guess - step }
 }
+
+// How well a habit fits the legs, from 0 for the other body's habit to 100 for a perfect one.
+pub fn familiarity(habit: Legs, legs: Legs) -> Int {
+  claim 0 <= result <= 100
+  claim (result == 100) == (habit.strength == legs.strength)
+
+  widest_gap = Body.lanky.legs.strength - Body.tiny.legs.strength
+  (widest_gap - (legs.strength - habit.strength).abs()) * 100 / widest_gap
+}

@@ -12,6 +12,8 @@ pub data Jump { pupil: Pupil, body: Body, takeoff: Spot, intended: Spot, actual:
 
 pub fn Jump.intended_length(self) -> Int { @takeoff.way_to(@intended).length() }
 
+pub fn Jump.actual_length(self) -> Int { @takeoff.way_to(@actual).length() }
+
 pub type Pair {
   pub readonly is_swapped: Bool,
   pub readonly jumps: List<Jump>,
