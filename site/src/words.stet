@@ -2,6 +2,7 @@
 import ./rules/exam { Entry }
 import ./rules/legs { Body, Legs }
 import ./rules/pair { Pupil }
+import ./rules/report { Tally }
 
 // Errors below these are too small to be worth correcting for.
 const noticeable_percent = 5
@@ -48,4 +49,8 @@ pub fn commentary(entry: Entry) -> Text {
   jump = entry.jump
   "{jump.pupil.title} meant {meters(jump.intended_length())} and went "
     + "{meters(jump.actual_length())}. {outcome(entry)}."
+}
+
+pub fn score(tally: Tally) -> Text {
+  "{tally.stars.with_noun("star", "stars")}, {tally.falls.with_noun("fall", "falls")}"
 }

@@ -51,7 +51,7 @@ fn caption_after(round: Round, runner: Body) -> Caption {
   }
 }
 
-pub view Interlude() {
+pub view Interlude(on.report) {
   live is_opening = game.exam.phase == :lining_up
   live caption = if @is_opening {
     opening
@@ -62,7 +62,12 @@ pub view Interlude() {
   <section class="interlude light" class.opening={@is_opening}>
     <h2>{@caption.title}</h2>
     <p id="story">{@caption.story}</p>
-    <button class="primary" autofocus aria-describedby="story" on.click={game.call_next()}>
+    <button
+      class="primary"
+      autofocus
+      aria-describedby="story"
+      on.click={if game.exam.is_over() { on.report() } else { game.call_next() }}
+    >
       {@caption.button}
     </button>
   </section>

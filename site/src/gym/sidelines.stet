@@ -42,9 +42,7 @@ view Coach() {
   <section class="coach" aria-label="The coach">
     <header>
       <h2>"Round {@round.number} of {Round.all.size}: {@round.title}"</h2>
-      <span>
-        "{@tally.stars.with_noun("star", "stars")}, {@tally.falls.with_noun("fall", "falls")}"
-      </span>
+      <span>{words.score(@tally)}</span>
     </header>
     <div role="status">
       if game.exam.this_crossing().last() is some(entry) {

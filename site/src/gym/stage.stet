@@ -8,7 +8,7 @@ import ./interlude { Interlude }
 import ./picture
 import ./scenery { Scenery }
 
-pub view Stage() {
+pub view Stage(on.report) {
   <div class="stage">
     <svg
       id="gym"
@@ -34,6 +34,6 @@ pub view Stage() {
         <Target pointed={pointed} shows_landing={aim.shows_landing}/>
       }
     </svg>
-    if game.is_between_crossings { <Interlude/> }
+    if game.is_between_crossings { <Interlude on.report={on.report()}/> }
   </div>
 }

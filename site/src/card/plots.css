@@ -1,0 +1,17 @@
+svg { display: block; width: 100%; overflow: visible; }
+text { fill: #675e70; font-size: 11px; text-anchor: middle; }
+
+.grid { stroke: #e9e2d2; }
+.ideal { stroke: #675e70; stroke-dasharray: 4 3; }
+.mark { fill: #f2b632; stroke: #9a6a00; stroke-width: 0.6; }
+.mark.borrowed { fill: var(--mind); stroke: var(--mind); }
+circle.mark { fill-opacity: 0.8; }
+
+.plan { border-radius: 8px; background: #f8eed9; }
+.plan rect { fill: #d9d5d8; }
+.plan text { font-size: 68px; text-anchor: start; }
+
+.landing { stroke: var(--mind); stroke-width: 8; }
+.intended { fill: #fff; }
+.actual { fill: var(--mind); }
+.fall { stroke: var(--ink); stroke-width: 12; stroke-linecap: round; }

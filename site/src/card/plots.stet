@@ -1,0 +1,117 @@
+// Three ways to plot one pupil's intended landings against her actual ones.
+import ../rules/course { Piece, Round }
+import ../rules/pair { Jump }
+import ../rules/report { Line }
+import ../rules/spot { gym_depth, gym_length }
+import ../words
+
+fn is_borrowed(jump: Jump) -> Bool { jump.body != jump.pupil.own_body }
+
+fn percent_over(jump: Jump) -> Int {
+  words.percent_over(jump.actual_length(), jump.intended_length())
+}
+
+fn caption(line: Line) -> Text { "Jump {line.number}: {words.commentary(line.entry)}" }
+
+const units_per_meter = 32
+
+fn plotted(centimeters: Int) -> F64 { F64(centimeters * units_per_meter) / 100.0 }
+
+// A jump that went as far as she meant it to lies on the diagonal.
+pub view Distances(lines: [Line]) {
+  <svg
+    class="distances"
+    viewBox="-34 -172 210 208"
+    role="img"
+    aria-label="Intended against actual distance"
+  >
+    for meter in 0..=5 {
+      at = meter * units_per_meter
+      <path class="grid" d="M0 {-at}H166M{at} 0V-166"/>
+      <text x={at} y="14">"{meter}"</text>
+      <text x="-9" y={4 - at}>"{meter}"</text>
+    }
+    <path class="ideal" d="M0 0L166-166"/>
+    <text x="83" y="30">"intended (m)"</text>
+    <text transform="translate(-22 -83) rotate(-90)">"actual (m)"</text>
+    <text x="26" y="-146">"too far"</text>
+    <text x="142" y="-12">"short"</text>
+    for line in lines {
+      jump = line.entry.jump
+      (x, y) = (plotted(jump.intended_length()), -plotted(jump.actual_length()))
+      <circle class="mark" class.borrowed={is_borrowed(jump)} cx={x} cy={y} r="3.2">
+        <title>{caption(line)}</title>
+      </circle>
+    }
+  </svg>
+}
+
+// A bar for each jump shows her error dying away, and coming back after each swap.
+pub view Errors(lines: [Line]) {
+  live worst = lines.map(line => percent_over(line.entry.jump).abs()).max() else 0
+  live scale = 78.0 / F64(max(@worst, 60))
+  live slot = 170.0 / F64(max(lines.size, 10))
+
+  <svg
+    class="errors"
+    viewBox="-38 -89 210 208"
+    role="img"
+    aria-label="The error of each jump, in order"
+  >
+    for percent in [-50, -25, 0, 25, 50] {
+      y = F64(-percent) * @scale
+      <path class={if percent == 0 { "ideal" } else { "grid" }} d="M0 {y}H170"/>
+      <text x="-19" y={y + 4.0}>"{if percent > 0 { "+" } else { "" }}{percent}%"</text>
+    }
+    <text x="85" y="113">"her jumps, in order"</text>
+    for i, line in lines {
+      jump = line.entry.jump
+      top = (F64(-percent_over(jump)) * @scale).round_to(1)
+      <path
+        class="mark"
+        class.borrowed={is_borrowed(jump)}
+        d="M{F64(i) * @slot} 0V{top}h{@slot * 0.625}V0z"
+      >
+        <title>{caption(line)}</title>
+      </path>
+    }
+  </svg>
+}
+
+// The gym from above, in centimeters.
+pub view FloorPlan(round: Round, lines: [Line]) {
+  <svg
+    class="plan"
+    data-round={round.number}
+    viewBox="0 0 {gym_length} {gym_depth}"
+    role="img"
+    aria-label="Her landings in round {round.number}"
+  >
+    for i, piece in round.pieces() key i { <Outline piece={piece}/> }
+    <text x="50" y="90">"{round.number}. {round.title}"</text>
+    for line in lines {
+      if line.entry.round != round { continue }
+      (intended, actual) = (line.entry.jump.intended, line.entry.jump.actual)
+      <g class="landing">
+        <title>{caption(line)}</title>
+        <path d="M{intended.x} {intended.y}L{actual.x} {actual.y}"/>
+        <circle class="intended" cx={intended.x} cy={intended.y} r="17"/>
+        if line.entry.surface is none {
+          <path class="fall" d="M{actual.x} {actual.y}m-20-20l40 40m0-40l-40 40"/>
+        } else {
+          <circle class="actual" cx={actual.x} cy={actual.y} r="17"/>
+        }
+      </g>
+    }
+  </svg>
+}
+
+view Outline(piece: Piece) {
+  <rect
+    x={piece.center.x - piece.kind.width / 2}
+    y={piece.center.y - piece.kind.depth / 2}
+    width={piece.kind.width}
+    height={piece.kind.depth}
+    rx={if piece.kind.is_round { piece.kind.width } else { 16 }}
+  />
+}

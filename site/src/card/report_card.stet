@@ -1,0 +1,81 @@
+import widgets/dialog
+import ../rules/course { Round }
+import ../rules/exam { Exam }
+import ../rules/pair { Pupil }
+import ../rules/report { Grade, Line }
+import ../words
+import ./plots { Distances, Errors, FloorPlan }
+
+table remark(pupil: Pupil, grade: Grade) -> Str {
+  :pip   | :outstanding => "Sticks the landing at any height."
+  :pip   | :excellent   => "Has grown a great deal this term."
+  :pip   | :good        => "Lovely form, wherever it comes down."
+  :pip   | :fair        => "Tends to get carried away."
+  :pip   | :poor        => "Not what we meant by a floor routine."
+  :greta | :outstanding => "A safe pair of anybody’s feet."
+  :greta | :excellent   => "Good in other people’s shoes."
+  :greta | :good        => "Keen. Please tell her there is no ball."
+  :greta | :fair        => "Has fallen a little short."
+  :greta | :poor        => "Knows the floor better than the caretaker."
+}
+
+pub view ReportCard(of: Exam, on.close) {
+  <dialog.Dialog class="report light" aria-labelledby="report-title" on.close={on.close()}>
+    <header class="masthead">
+      <div>
+        <small>"Physical education · obstacle test"</small>
+        <h2 id="report-title">
+          if of.is_over() { "Report card" } else { "Report card, so far" }
+        </h2>
+      </div>
+      <button on.click={on.close()}>"Close"</button>
+    </header>
+    <div class="pupils">
+      for pupil in Pupil.all {
+        <PupilReport pupil={pupil} lines={report.lines_of(of, pupil)}/>
+      }
+    </div>
+  </dialog.Dialog>
+}
+
+view PupilReport(pupil: Pupil, lines: [Line]) {
+  live tally = report.tally(lines)
+
+  <section class={pupil.name}>
+    <header>
+      <div>
+        <h3>{pupil.title}</h3>
+        <p class="tally">"{lines.size.with_noun("jump", "jumps")}, {words.score(@tally)}"</p>
+      </div>
+      if not lines.is_empty() { <strong class="grade">{@tally.grade().letter}</strong> }
+    </header>
+    if lines.is_empty() {
+      <p class="remark">"Has yet to leave the ground."</p>
+    } else {
+      <p class="remark">{remark(pupil, @tally.grade())}</p>
+      <Plots lines={lines}/>
+    }
+  </section>
+}
+
+view Plots(lines: [Line]) {
+  <figure>
+    <figcaption>
+      <b>"How far she went"</b>
+      <span class="key">"borrowed legs"</span>
+      <span class="key own">"her own"</span>
+    </figcaption>
+    <div class="side-by-side"><Distances lines={lines}/><Errors lines={lines}/></div>
+  </figure>
+  <figure>
+    <figcaption>
+      <b>"Where she landed"</b>
+      <span class="key hollow">"intended"</span>
+      <span class="key">"actual"</span>
+      <span>"✕ fell"</span>
+    </figcaption>
+    for round in Round.all {
+      if lines.any(line => line.entry.round == round) { <FloorPlan round={round} lines={lines}/> }
+    }
+  </figure>
+}
