@@ -1,4 +1,6 @@
 import test_tabs { css, open_tab }
+import ./rules/exam { Exam }
+import ./steps { cross, settle }
 
 with test_tabs
 
@@ -13,4 +15,26 @@ test "the first course is drawn where the rules have it" {
 test "each pupil begins in her own body" {
   tab = open_tab("/")
   expect tab.count(css(".figure.tiny.pip")) == 1 and tab.count(css(".figure.lanky.greta")) == 1
+}
+
+test "the whole test can be played through to a perfect report" {
+  set_time_limit(120s)
+  tab = open_tab("/")
+  tab.set_frame_rate(4)
+  var twin = Exam()
+  for swap in ["Swap bodies", "Swap back", "Swap again"] {
+    for button in [swap, "Next runner"] {
+      tab.click(button)
+      settle()
+      twin.call_next()
+      cross(tab, edit twin)
+    }
+  }
+
+  tab.click("Read the report card")
+  expect tab.texts(css(".tally")) == ["31 jumps, 9 stars, 0 falls", "31 jumps, 9 stars, 0 falls"]
+  expect tab.texts(css(".grade")) == ["A+", "A+"]
+  expect tab.count(css(".pip .distances .borrowed")) == 16
+  expect tab.count(css(".greta .errors .mark")) == 31
+  expect tab.count(css(".greta [data-round='2'] .landing")) == 11
 }

@@ -9,6 +9,7 @@
 
 header {
   display: flex;
+  flex-wrap: nowrap;
   align-items: center;
   justify-content: space-between;
   gap: 1rem;
@@ -28,7 +29,7 @@ h3 { color: var(--mind); font-size: 1.6rem; font-weight: 800; }
   margin-block: 1rem;
 }
 
-section { display: grid; gap: 0.8rem; }
+section { display: grid; grid-template-columns: minmax(0, 1fr); gap: 0.8rem; }
 figure { display: grid; gap: 0.4rem; }
 .side-by-side { display: grid; grid-template-columns: 1fr 1fr; gap: 0.5rem; }
 

@@ -4,6 +4,7 @@ import ../rules/exam { Exam }
 import ../rules/pair { Pupil }
 import ../rules/report { Grade, Line }
 import ../words
+import ./jump_log { JumpLog }
 import ./plots { Distances, Errors, FloorPlan }
 
 table remark(pupil: Pupil, grade: Grade) -> Str {
@@ -35,6 +36,13 @@ pub view ReportCard(of: Exam, on.close) {
         <PupilReport pupil={pupil} lines={report.lines_of(of, pupil)}/>
       }
     </div>
+    <section>
+      <small>
+        "A star earns a mark and a fall loses one. It takes 8 for an A+, 4 for an A, and 0 for a B."
+      </small>
+      <h3>"Every jump"</h3>
+      <JumpLog lines={report.lines(of)}/>
+    </section>
   </dialog.Dialog>
 }
 

@@ -34,3 +34,11 @@ test "the plots show each of Pip's jumps, and none for Greta" {
   expect attributes(tab, ".plan .fall", ["d"]).starts_with("M670 260m")
   expect attributes(tab, ".plan .actual", ["cx", "cy"]) == "520 300"
 }
+
+test "the table has a row for each jump, in order" {
+  tab = after_two_jumps()
+  expect tab.texts(css("tbody tr")) == [
+    "1 Pip Greta’s legs 2.56 m 4.08 m 1.65 m Fell on the floor",
+    "2 Pip Greta’s legs 1.78 m 2.53 m 0.82 m Landed on the mat",
+  ]
+}

@@ -92,7 +92,7 @@ fn in_flight(jump: Jump, progress: F64) -> Stance {
       :greta => arch(progress) * 72.0
     },
     faces_back: is_backward(jump),
-    mood: if jump.intended.way_to(jump.actual).length() > 45 { :alarmed } else { :glad },
+    mood: if jump.miss() > 45 { :alarmed } else { :glad },
   }
 }
 

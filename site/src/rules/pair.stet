@@ -14,6 +14,8 @@ pub fn Jump.intended_length(self) -> Int { @takeoff.way_to(@intended).length() }
 
 pub fn Jump.actual_length(self) -> Int { @takeoff.way_to(@actual).length() }
 
+pub fn Jump.miss(self) -> Int { @intended.way_to(@actual).length() }
+
 pub type Pair {
   pub readonly is_swapped: Bool,
   pub readonly jumps: List<Jump>,
