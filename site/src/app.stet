@@ -1,8 +1,10 @@
+import widgets/dialog
+import widgets/tooltips
 import ./card/report_card { ReportCard }
 import ./game
-import ./gym/aim
 import ./gym/sidelines { Sidelines }
 import ./gym/stage { Stage }
+import ./toolbar { Toolbar }
 
 view Page() {
   var shows_report = false
@@ -10,21 +12,14 @@ view Page() {
   <main>
     <header>
       <h1>"Borrowed " <span>"Legs"</span></h1>
-      <label>
-        <input
-          type="checkbox"
-          role="switch"
-          checked={aim.shows_landing}
-          on.change={aim.show_landing(checked)}
-        />
-        "Show where she’ll land"
-      </label>
-      <button on.click={@shows_report = true}>"Report card"</button>
+      <Toolbar on.report={@shows_report = true}/>
     </header>
     <Stage on.report={@shows_report = true}/>
     <Sidelines/>
     if @shows_report {
       <ReportCard of={game.exam} on.close={@shows_report = false}/>
     }
+    <dialog.ConfirmDialog/>
+    <tooltips.Tooltips/>
   </main>
 }

@@ -1,9 +1,14 @@
 // The test that's under way, and the act that's being shown.
+import storage
 import ./gym/acts { Act }
 import ./rules/exam as rules { Exam }
+import ./rules/history { History }
 import ./rules/spot { Spot }
 
-pub var exam = Exam()
+// Each tab has a test of its own, which outlasts a reload.
+live saved = storage.slot("history", History {}, area: :tab)
+
+pub var exam = @saved.value.replay()
 pub var act = Act.resting
 pub var progress = 0.0
 
@@ -20,6 +25,8 @@ pub fn point(spot: Spot) {
 action make_move(spot: Spot) {
   restart if running
 
+  // It's saved before she leaves the ground, so a reload can't take back a bad jump.
+  @saved.change(it => it.turns.push(:pointed(i16(spot.x), i16(spot.y))))
   move = @exam.foresee(spot)
   await perform(acts.leading_to(move))
   _ = @exam.point(spot)
@@ -29,9 +36,17 @@ action make_move(spot: Spot) {
 pub action call_next() {
   skip if running
 
+  @saved.change(it => it.turns.push(:called_next))
   was_swapped = @exam.pair.is_swapped
   @exam.call_next()
   if @exam.pair.is_swapped != was_swapped { await perform([:swapping]) }
+}
+
+pub fn start_over() {
+  make_move.stop()
+  call_next.stop()
+  @saved.set(History {})
+  (@exam, @act) = (Exam(), :resting)
 }
 
 fn perform(script: List<Act>) {

@@ -42,3 +42,40 @@ test "a press that's let go outside the gym, or a right click, moves nobody" {
   wait(1s)
   expect feet(tab) == "270 469"
 }
+
+test "a reload in mid-air keeps the jump, once" {
+  tab = begin()
+  send(tab, 526, 340)
+  click(tab, 448, 340)
+  wait(300ms)
+  tab.reload()
+  expect feet(tab) == "520 445"
+  tab.click("Report card")
+  expect tab.texts(css(".pip .tally")) == ["2 jumps, 0 stars, 1 fall"]
+}
+
+test "starting over asks first, and leaves nothing of a jump that was under way" {
+  tab = begin()
+  send(tab, 430, 340)
+  tab.click("Start over")
+  tab.press("escape")
+  expect feet(tab) == "520 439"
+
+  click(tab, 900, 340)
+  tab.click("Start over")
+  tab.click("Tear it up")
+  tab.click("Swap bodies")
+  settle()
+  for _ in 0..2 {
+    expect feet(tab) == "270 469"
+    expect tab.texts(css(".learning")) == ["0% used to them", "0% used to them"]
+    tab.reload()
+  }
+}
+
+test "the game goes on when nothing can be saved" {
+  tab = begin()
+  tab.set_storage_full(true)
+  send(tab, 430, 340)
+  expect feet(tab) == "520 439"
+}

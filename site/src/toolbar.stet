@@ -1,0 +1,40 @@
+import icons { Icon }
+import widgets/dialog
+import ./game
+import ./gym/aim
+
+action start_over() {
+  skip if running
+
+  detail = "This tears up the report card, and both pupils forget what they’ve learned."
+  if await dialog.confirm(
+    "Start over?",
+    detail: detail,
+    accept: "Tear it up",
+    is_destructive: true,
+  ) {
+    game.start_over()
+  }
+}
+
+pub view Toolbar(on.report) {
+  <label>
+    <input
+      type="checkbox"
+      role="switch"
+      checked={aim.shows_landing}
+      on.change={aim.show_landing(checked)}
+    />
+    "Show where she’ll land"
+  </label>
+  <button on.click={on.report()}><Icon name={icons.clipboard_list}/>"Report card"</button>
+  <button
+    class="ghost icon"
+    aria-label="Start over"
+    data-tip="Start over"
+    disabled={game.exam.phase == :lining_up}
+    on.click={start_over()}
+  >
+    <Icon name={icons.rotate_ccw}/>
+  </button>
+}
