@@ -79,3 +79,11 @@ test "the game goes on when nothing can be saved" {
   send(tab, 430, 340)
   expect feet(tab) == "520 439"
 }
+
+test "the runner remarks on her body, and then on her jump" {
+  tab = begin()
+  expect tab.count(css(".bubble", text: "Why is the floor so far away?")) == 1
+  click(tab, 526, 340)
+  wait(1500ms)
+  expect tab.texts(css(".bubble")) == ["Where are the brakes?"]
+}

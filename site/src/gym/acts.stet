@@ -5,6 +5,7 @@ import ../rules/pair { Jump, Pupil }
 import ../rules/spot { Spot }
 import ./picture { Point, project }
 import ./pose { Stance, airborne, crouch, ready, sprawl, triumph }
+import ./quips { surprising_miss }
 
 pub type Act =
   | resting
@@ -92,7 +93,7 @@ fn in_flight(jump: Jump, progress: F64) -> Stance {
       :greta => arch(progress) * 72.0
     },
     faces_back: is_backward(jump),
-    mood: if jump.miss() > 45 { :alarmed } else { :glad },
+    mood: if jump.miss() > surprising_miss { :alarmed } else { :glad },
   }
 }
 

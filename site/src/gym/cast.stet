@@ -3,8 +3,10 @@ import ../game
 import ../rules/legs { Body }
 import ../rules/spot { Spot }
 import ./acts { Act, arch, eased }
+import ./effects { Bubble, Effects }
 import ./figure { Figure, NameTag, head_of }
 import ./picture { Point }
+import ./quips
 
 const waiting_spot = Spot { x: 120, y: 335 }
 const resting_spot = Spot { x: 2370, y: 170 }
@@ -17,10 +19,17 @@ live watchers_act: Act = if game.act is :swapping { :swapping } else { :resting 
 live watchers_spot = if @watcher == :tiny { waiting_spot } else { resting_spot }
 live watchers_stance = @watchers_act.stance(game.progress, @watching_pupil, @watchers_spot)
 
+live quip: Text = match game.exam.this_crossing().last() {
+  some(entry) if entry.jump.pupil == game.exam.pupil() =>
+    quips.on_landing(entry, game.exam.entries.size)
+  else => quips.on_finding_herself_in(game.exam.pupil(), @runner)
+}
+
 pub view Cast() {
   live runners_head = head_of(@runner, game.stance)
   live watchers_head = head_of(@watcher, @watchers_stance)
 
+  <Effects act={game.act} progress={game.progress}/>
   <Figure body={@watcher} pupil={@watching_pupil} stance={@watchers_stance}/>
   <Figure body={@runner} pupil={game.exam.pupil()} stance={game.stance}/>
   if game.act is :swapping {
@@ -32,6 +41,9 @@ pub view Cast() {
   }
   <NameTag pupil={@watching_pupil} at={tag_place(@watchers_head, @runners_head)}/>
   <NameTag pupil={game.exam.pupil()} at={tag_place(@runners_head, @watchers_head)}/>
+  if game.exam.phase == :crossing and game.act is not :crouching(_) | :flying(_) | :swapping {
+    <Bubble text={@quip} at={@runners_head.raised(tag_height + 26.0)}/>
+  }
 }
 
 // During a swap, each name flies over from the head that it has left.
