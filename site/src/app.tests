@@ -38,3 +38,11 @@ test "the whole test can be played through to a perfect report" {
   expect tab.count(css(".greta .errors .mark")) == 31
   expect tab.count(css(".greta [data-round='2'] .landing")) == 11
 }
+
+test "the sound stays off once it's turned off" {
+  tab = open_tab("/")
+  expect tab.attribute("Sound", "aria-pressed") == "true"
+  tab.click("Sound")
+  tab.reload()
+  expect tab.attribute("Sound", "aria-pressed") == "false"
+}

@@ -4,6 +4,7 @@ import ./gym/acts { Act }
 import ./rules/exam as rules { Exam }
 import ./rules/history { History }
 import ./rules/spot { Spot }
+import ./sound
 
 // Each tab has a test of its own, which outlasts a reload.
 live saved = storage.slot("history", History {}, area: :tab)
@@ -52,6 +53,7 @@ pub fn start_over() {
 fn perform(script: List<Act>) {
   for next in script {
     (@act, @progress) = (next, 0.0)
+    sound.accompany(next)
     began = Clock.monotonic()
     while @progress < 1.0 {
       _ = await Window.next_frame()

@@ -2,6 +2,7 @@ import icons { Icon }
 import widgets/dialog
 import ./game
 import ./gym/aim
+import ./sound
 
 action start_over() {
   skip if running
@@ -28,6 +29,15 @@ pub view Toolbar(on.report) {
     "Show where she’ll land"
   </label>
   <button on.click={on.report()}><Icon name={icons.clipboard_list}/>"Report card"</button>
+  <button
+    class="ghost icon"
+    aria-label="Sound"
+    data-tip="Sound"
+    aria-pressed={sound.is_on}
+    on.click={sound.toggle()}
+  >
+    <Icon name={if sound.is_on { icons.volume_2 } else { icons.volume_x }}/>
+  </button>
   <button
     class="ghost icon"
     aria-label="Start over"
