@@ -1,6 +1,6 @@
 import test_tabs { css, open_tab }
 import ./rules/exam { Exam }
-import ./steps { cross, settle }
+import ./steps { begin, cross, gym, settle }
 
 with test_tabs
 
@@ -45,4 +45,23 @@ test "the sound stays off once it's turned off" {
   tab.click("Sound")
   tab.reload()
   expect tab.attribute("Sound", "aria-pressed") == "false"
+}
+
+test "a phone shows the whole gym either way up, and has room to cross it" {
+  set_time_limit(120s)
+  tab = begin()
+  tab.resize(844, 390)
+  settle()
+  box = tab.bounding_box(gym())
+  expect box.y + box.height <= 390.0
+
+  tab.resize(390, 750)
+  settle()
+  var twin = Exam()
+  twin.call_next()
+  cross(tab, edit twin)
+  expect tab.is_visible("Pip is across!")
+  expect not tab.overflows_horizontally(css("html"))
+  tab.click("Report card")
+  expect not tab.overflows_horizontally(css(".report"))
 }

@@ -16,3 +16,8 @@ svg {
 }
 
 .stage:has(svg:focus-visible) { outline: 3px solid var(--primary); }
+
+/* On a phone that's held sideways, the whole gym fits, with margins for a thumb to scroll by. */
+@media (max-height: 32rem) and (orientation: landscape) {
+  .stage { width: min(100%, (100dvh - 4.25rem) * 2.19); margin-inline: auto; }
+}
