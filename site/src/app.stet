@@ -6,10 +6,15 @@ import ./gym/sidelines { Sidelines }
 import ./gym/stage { Stage }
 import ./toolbar { Toolbar }
 
+// Clicking the gym would make her jump, so an arrow key also takes the focus back there.
+fn return_to_gym(event: KeyEvent) {
+  if game.is_listening and event.key.starts_with("Arrow") { Window.focus("gym") }
+}
+
 view Page() {
   var shows_report = false
 
-  <main>
+  <main on.keydown={return_to_gym(event)}>
     <header>
       <h1>"Borrowed " <span>"Legs"</span></h1>
       <Toolbar on.report={@shows_report = true}/>

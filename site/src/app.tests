@@ -37,6 +37,12 @@ test "the whole test can be played through to a perfect report" {
   expect tab.count(css(".pip .distances .borrowed")) == 16
   expect tab.count(css(".greta .errors .mark")) == 31
   expect tab.count(css(".greta [data-round='2'] .landing")) == 11
+
+  tab.click("Close")
+  tab.click("Play again")
+  tab.click("Tear it up")
+  expect tab.is_visible("Swap bodies")
+  expect tab.texts(css(".coach header span")) == ["0 stars, 0 falls"]
 }
 
 test "the sound stays off once it's turned off" {
@@ -64,4 +70,9 @@ test "a phone shows the whole gym either way up, and has room to cross it" {
   expect not tab.overflows_horizontally(css("html"))
   tab.click("Report card")
   expect not tab.overflows_horizontally(css(".report"))
+}
+
+test "clicking and typing at random breaks nothing" {
+  set_time_limit(120s)
+  begin().run_random_steps(60)
 }

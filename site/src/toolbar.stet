@@ -4,7 +4,7 @@ import ./game
 import ./gym/aim
 import ./sound
 
-action start_over() {
+pub action start_over() {
   skip if running
 
   detail = "This tears up the report card, and both pupils forget what they’ve learned."

@@ -54,3 +54,10 @@ test "a finger slides to aim, and she jumps when it lifts, but not if it's inter
   settle()
   expect feet(tab) == "520 439"
 }
+
+test "an arrow key takes the focus back to the gym" {
+  tab = begin()
+  tab.click("Sound")
+  tab.press("right")
+  expect tab.is_focused(gym())
+}

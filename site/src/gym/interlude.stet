@@ -2,6 +2,7 @@
 import ../game
 import ../rules/course { Round }
 import ../rules/legs { Body }
+import ../toolbar
 
 data Caption { title: Text, story: Text, button: Text }
 
@@ -9,7 +10,7 @@ const opening = Caption {
   title: "Somebody touched the generator",
   story: "Pip is a tiny gymnast, Greta is a lanky goalkeeper, and they’re about to take the "
     + "obstacle test in each other’s bodies. Point where to land, and she’ll jump as hard as her "
-    + "old legs would have needed. Stay off the floor!",
+    + "old legs would have needed. Grab the stars, and stay off the floor!",
   button: "Swap bodies",
 }
 
@@ -62,13 +63,18 @@ pub view Interlude(on.report) {
   <section class="interlude light" class.opening={@is_opening}>
     <h2>{@caption.title}</h2>
     <p id="story">{@caption.story}</p>
-    <button
-      class="primary"
-      autofocus
-      aria-describedby="story"
-      on.click={if game.exam.is_over() { on.report() } else { game.call_next() }}
-    >
-      {@caption.button}
-    </button>
+    <div class="row">
+      <button
+        class="primary"
+        autofocus
+        aria-describedby="story"
+        on.click={if game.exam.is_over() { on.report() } else { game.call_next() }}
+      >
+        {@caption.button}
+      </button>
+      if game.exam.is_over() {
+        <button on.click={toolbar.start_over()}>"Play again"</button>
+      }
+    </div>
   </section>
 }

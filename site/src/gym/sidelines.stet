@@ -48,7 +48,7 @@ view Coach() {
       if game.exam.this_crossing().last() is some(entry) {
         <p>{words.commentary(entry)}</p>
       } else {
-        <p>"Click or tap to send her, or use the arrow keys and Enter."</p>
+        <p>"Click or tap to jump, or on her own mat to run. The arrow keys and Enter work too."</p>
       }
       if game.exam.phase == :crossing {
         <p class="advice">{words.advice(@habit, game.exam.runner.legs)}</p>
