@@ -40,7 +40,9 @@ pub action call_next() {
   @saved.change(it => it.turns.push(:called_next))
   was_swapped = @exam.pair.is_swapped
   @exam.call_next()
-  if @exam.pair.is_swapped != was_swapped { await perform([:swapping]) }
+
+  // Either act outlasts a double click, whose second half would otherwise make her jump.
+  await perform([if @exam.pair.is_swapped == was_swapped { :stepping_up } else { :swapping }])
 }
 
 pub fn start_over() {

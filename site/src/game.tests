@@ -1,5 +1,5 @@
 import test_tabs { css, wait }
-import ./steps { begin, click, feet, gym, hover, send, settle }
+import ./steps { begin, click, cross, feet, gym, hover, send, settle }
 
 with test_tabs
 
@@ -86,4 +86,25 @@ test "the runner remarks on her body, and then on her jump" {
   click(tab, 526, 340)
   wait(1500ms)
   expect tab.texts(css(".bubble")) == ["Where are the brakes?"]
+}
+
+test "a quick player can jump again while she's celebrating" {
+  tab = begin()
+  click(tab, 430, 340)
+  wait(1250ms)
+  send(tab, 720, 280)
+  tab.click("Report card")
+  expect tab.texts(css(".pip .tally")) == ["2 jumps, 0 stars, 0 falls"]
+}
+
+test "a double click on the next runner's button doesn't make her jump" {
+  set_time_limit(120s)
+  tab = begin()
+  var twin = Exam()
+  twin.call_next()
+  cross(tab, edit twin)
+  tab.double_click("Next runner")
+  settle()
+  tab.click("Report card")
+  expect tab.texts(css(".greta .tally")) == ["0 jumps, 0 stars, 0 falls"]
 }

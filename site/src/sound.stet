@@ -27,6 +27,7 @@ pub fn accompany(act: Act) {
 
 fn tones_of(act: Act) -> List<Tone> {
   match act {
+    :stepping_up => tune([2100, 2250, 2100])
     :flying(jump) if jump.body == :tiny => [Tone { from: 420, to: 900, seconds: 0.25 }]
     :flying(_) => [Tone { from: 170, to: 520, seconds: 0.4 }]
     :landing(entry) if entry.has_star => tune([988, 1319, 1568])

@@ -9,6 +9,7 @@ import ./quips { surprising_miss }
 
 pub type Act =
   | resting
+  | stepping_up
   | running(Run)
   | teetering(Run)
   | crouching(Jump)
@@ -44,7 +45,7 @@ pub fn Act.milliseconds(self) -> F64 {
     :running(run) => 160.0 + F64(run.from.way_to(run.to).length()) * 1.4
     :crouching(_) => 170.0
     :flying(jump) => 450.0 + length_of(jump) * 0.8
-    :teetering(_) | :landing(_) | :sprawling(_) => 750.0
+    :stepping_up | :teetering(_) | :landing(_) | :sprawling(_) => 750.0
     :swapping => 1400.0
   }
 }
@@ -54,6 +55,10 @@ pub fn Act.stance(self, progress: F64, pupil: Pupil, place: Spot) -> Stance {
   still = Stance { ground: project(place), pose: ready(pupil) }
   match self {
     :resting => still
+    :stepping_up => Stance {
+      ..still,
+      pose: still.pose.toward(triumph(pupil), arch(progress) * 2.0),
+    }
     :running(run) => Stance {
       ground: between(run.from, run.to, progress),
       pose: pose.running(progress * @milliseconds() / 45.0),
