@@ -10,6 +10,7 @@
 header {
   display: flex;
   flex-wrap: nowrap;
+  min-height: 4rem;
   align-items: center;
   justify-content: space-between;
   gap: 1rem;

@@ -27,6 +27,12 @@ button { padding: 0.7rem 1.4rem; font-size: 1.05rem; }
   .opening { left: 38%; width: min(29rem, 58%); }
 }
 
+@media (max-height: 32rem) {
+  .interlude { gap: 0.5rem; padding: 0.8rem 1rem 1rem; }
+  h2 { font-size: 1.15rem; }
+  p { font-size: 0.9rem; }
+}
+
 @keyframes arrive {
   from { opacity: 0; }
 }

@@ -29,10 +29,10 @@ pub view Stage(on.report) {
         <Apparatus piece={piece} has_star={game.exam.has_star_on(piece)}/>
       }
       <PastJumps/>
-      <Cast/>
       if game.is_listening and aim.spot is some(pointed) {
         <Target pointed={pointed} shows_landing={aim.shows_landing}/>
       }
+      <Cast/>
     </svg>
     if game.is_between_crossings { <Interlude on.report={on.report()}/> }
   </div>
