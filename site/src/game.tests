@@ -1,5 +1,5 @@
 import test_tabs { css, wait }
-import ./steps { begin, click, cross, feet, gym, hover, send, settle }
+import ./steps { after_first_crossing, begin, click, feet, gym, hover, send, settle }
 
 with test_tabs
 
@@ -99,12 +99,29 @@ test "a quick player can jump again while she's celebrating" {
 
 test "a double click on the next runner's button doesn't make her jump" {
   set_time_limit(120s)
-  tab = begin()
-  var twin = Exam()
-  twin.call_next()
-  cross(tab, edit twin)
+  tab = after_first_crossing()
   tab.double_click("Next runner")
   settle()
   tab.click("Report card")
   expect tab.texts(css(".greta .tally")) == ["0 jumps, 0 stars, 0 falls"]
+}
+
+test "the second runner gets her own stars, advice and place on the report" {
+  set_time_limit(120s)
+  tab = after_first_crossing()
+  expect tab.count(css(".star")) == 0 and tab.count(css(".past")) == 3
+  tab.click("Next runner")
+  settle()
+  expect tab.count(css(".star")) == 3 and tab.count(css(".past")) == 0
+  expect tab.texts(css(".advice")) == ["Point past where you want her, and a little to her left."]
+
+  // She goes 256 cm along the gym, and 51 cm to her right.
+  send(tab, 670, 340)
+  tab.click("Report card")
+  expect tab.texts(css(".tally")) == ["10 jumps, 3 stars, 0 falls", "1 jump, 0 stars, 0 falls"]
+  expect tab.texts(css(".grade")) == ["B", "B"]
+  expect tab.texts(css("tbody tr"))[10..]
+    == ["11 Greta Pip’s legs 4.00 m 2.61 m 1.53 m Landed on the mat"]
+  expect tab.attribute(css(".greta .errors .mark"), "d") == "M0 0V45.5h10.625V0z"
+  expect tab.attribute(css(".greta .landing path"), "d") == "M670 340L526 391"
 }

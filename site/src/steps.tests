@@ -43,6 +43,15 @@ pub fn cross(tab: BrowserTab, edit twin: Exam) {
   }
 }
 
+// Opens the page, and takes Pip across in ten jumps.
+pub fn after_first_crossing() -> BrowserTab {
+  tab = begin()
+  var twin = Exam()
+  twin.call_next()
+  cross(tab, edit twin)
+  tab
+}
+
 pub fn attributes(tab: BrowserTab, selector: Str, names: [Str]) -> Text {
   names.map(name => tab.attribute(css(selector), name) else "missing").join(" ")
 }
