@@ -26,6 +26,10 @@ test "the whole test can be played through to a perfect report" {
     for button in [swap, "Next runner"] {
       tab.click(button)
       settle()
+
+      // Whoever has the long legs is used to the short ones, and the other way around.
+      advice = if button == swap { "Point short of" } else { "Point past" }
+      expect tab.has_text(css(".advice"), advice)
       twin.call_next()
       cross(tab, edit twin)
     }
