@@ -41,6 +41,8 @@ pub fn Pair.new() -> Pair {
 }
 
 pub fn Pair.habit_of(self, pupil: Pupil) -> Legs {
+  claim result == taught_by(@jumps.filter(jump => jump.pupil == pupil), pupil.own_body.legs)
+
   match pupil {
     :pip => @pips_habit
     :greta => @gretas_habit
@@ -68,6 +70,11 @@ pub fn Pair.swap(edit self) {
 // The jump that this body would make. She never tries for more than she believes she can reach.
 pub fn Pair.foresee(self, body: Body, takeoff: Spot, pointed: Spot) -> Jump {
   claim result.body == body and result.pupil == @pupil_in(body) and result.takeoff == takeoff
+
+  // She means to land where the player points, or as far toward it as her own habit allows.
+  spec believed_reach = @habit_of(@pupil_in(body)).strength
+  claim if takeoff.way_to(pointed).length() <= believed_reach { result.intended == pointed }
+  claim result.intended == takeoff.plus(takeoff.way_to(pointed).limited_to(believed_reach))
 
   // The habit is the mind's and the strength is the body's, however often they've swapped.
   claim result.actual
@@ -100,4 +107,19 @@ pub fn Pair.jump(edit self, body: Body, takeoff: Spot, pointed: Spot) -> Jump {
 
   @jumps.push(jump)
   jump
+}
+
+// Take two games in which a pupil has made the same jumps, and is now in the same body. Whatever
+// the other pupil did in them, and however often they swapped, her next jump is the same in both.
+pub proof fn only_her_own_jumps_matter(
+  one: Pair,
+  another: Pair,
+  body: Body,
+  takeoff: Spot,
+  pointed: Spot,
+) {
+  require one.pupil_in(body) == another.pupil_in(body)
+  require one.jumps.filter(jump => jump.pupil == one.pupil_in(body))
+    == another.jumps.filter(jump => jump.pupil == one.pupil_in(body))
+  claim one.foresee(body, takeoff, pointed) == another.foresee(body, takeoff, pointed)
 }

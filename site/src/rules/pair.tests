@@ -31,3 +31,15 @@ test "she tries for no more than she believes she can reach" {
   expect jump.intended == Spot { x: 1320, y: 300 }
   expect jump.actual == Spot { x: 1500, y: 200 }
 }
+
+test "she doesn't try for more because the other pupil would" {
+  var pair = Pair()
+  pupil = each(Pupil.pip, Pupil.greta)
+  if pair.pupil_in(:tiny) != pupil { pair.swap() }
+  for _ in 0..25 {
+    for body in Body.all { _ = pair.jump(body, takeoff, ahead) }
+  }
+
+  // She now believes in 320 cm, and the other in 500.
+  expect pair.foresee(:tiny, takeoff, Spot { x: 2000, y: 300 }).intended == Spot { x: 1320, y: 300 }
+}
