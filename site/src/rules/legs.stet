@@ -29,6 +29,9 @@ pub fn misjudge(intended: Spot, habit: Legs, legs: Legs) -> Spot {
   // Straight down the gym, she covers the same share of the legs' reach as she meant to of her own.
   claim if intended.y == 0 { result.x == intended.x * legs.strength / habit.strength }
 
+  // She veers by as much of the legs' pull as she doesn't expect.
+  claim if intended.y == 0 { result.y == result.x * (habit.pull - legs.pull) / 1000 }
+
   ahead = intended.scaled(legs.strength, habit.strength)
   to_her_left = Spot { x: ahead.y, y: -ahead.x }
   ahead.plus(to_her_left.scaled(legs.pull - habit.pull, 1000))
@@ -38,6 +41,8 @@ pub fn misjudge(intended: Spot, habit: Legs, legs: Legs) -> Spot {
 pub fn learn(habit: Legs, legs: Legs) -> Legs {
   claim is_closer(result.strength, habit.strength, legs.strength)
   claim is_closer(result.pull, habit.pull, legs.pull)
+  claim is_a_fifth_of(result.strength - habit.strength, legs.strength - habit.strength)
+  claim is_a_fifth_of(result.pull - habit.pull, legs.pull - habit.pull)
 
   Legs { strength: nudge(habit.strength, legs.strength), pull: nudge(habit.pull, legs.pull) }
 }
@@ -46,6 +51,8 @@ pub fn learn(habit: Legs, legs: Legs) -> Legs {
 spec fn is_closer(now: Int, before: Int, truth: Int) -> Bool {
   before < now <= truth or truth <= now < before or (before == truth and now == truth)
 }
+
+spec fn is_a_fifth_of(step: Int, gap: Int) -> Bool { gap - 5 < step * 5 < gap + 5 }
 
 // The step is rounded up, so that the last of the gap closes too.
 fn nudge(guess: Int, truth: Int) -> Int {

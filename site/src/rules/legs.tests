@@ -21,3 +21,9 @@ test "with practice, any habit comes to fit any legs exactly" (first: Legs, body
   for _ in 0..25 { habit = learn(habit, body.legs) }
   expect habit == body.legs
 }
+
+test "a slanting jump goes wrong in both of its directions" {
+  // It's stretched to (250, 150), and then thrown a fifth of that to her left.
+  expect misjudge(Spot { x: 160, y: 96 }, tiny, lanky) == Spot { x: 280, y: 100 }
+  expect misjudge(Spot { x: -250, y: -125 }, lanky, tiny) == Spot { x: -144, y: -112 }
+}

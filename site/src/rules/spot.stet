@@ -20,6 +20,9 @@ pub fn Spot.scaled(self, times: Int, over: Int) -> Spot {
 
 // The same direction, cut short if it's longer than `limit`.
 pub fn Spot.limited_to(self, limit: Size) -> Spot {
+  claim if @length() <= limit { result == self }
+  claim min(@x, 0) <= result.x <= max(@x, 0) and min(@y, 0) <= result.y <= max(@y, 0)
+
   length = @length()
   if length <= limit { self } else { @scaled(limit, length) }
 }
