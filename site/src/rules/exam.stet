@@ -26,6 +26,17 @@ pub type Exam {
   claim @entries.map(entry => entry.jump) == @pair.jumps
   // The runner is never left standing on the floor.
   claim @footing.holds(@place)
+  // Who is in which body follows from the swaps that were due, and from no others.
+  claim @pair.is_swapped == (swaps_due(@phase, @round, @entries) % 2 == 1)
+  // They spend all of the first round in each other's bodies, and all of the second in their own.
+  claim if @phase != :lining_up and @round != :charged { @pair.is_swapped == (@round == :borrowed) }
+  claim if @phase == :lining_up { @round == :borrowed and @entries.is_empty() }
+
+// A swap is due at the start of each round, and at each landing on a charged mat.
+spec fn swaps_due(phase: Phase, round: Round, entries: [Entry]) -> Int {
+  if phase == :lining_up { return 0 }
+  round.number + entries.count(entry => entry.surface is some(:charged))
+}
 
 pub fn Exam.new() -> Exam {
   claim result.entries.is_empty()
@@ -35,7 +46,14 @@ pub fn Exam.new() -> Exam {
 
 pub fn Exam.pupil(self) -> Pupil { @pair.pupil_in(@runner) }
 
+spec fn Exam.crossings_begun(self) -> Int {
+  if @phase == :lining_up { return 0 }
+  if @runner == :lanky { @round.number * 2 - 1 } else { @round.number * 2 }
+}
+
 pub fn Exam.is_over(self) -> Bool {
+  claim result == (@crossings_begun() == 6 and @phase != :crossing)
+
   @phase == :across and @round == :charged and @runner == :tiny
 }
 
@@ -71,32 +89,39 @@ pub fn Exam.point(edit self, pointed: Spot) -> Move? {
     @entries == old @entries and identical(@pair, old @pair)
   }
 
+  claim @round == old @round and @runner == old @runner
+
   if @phase != :crossing { return none }
   move = @foresee(pointed)
   match move {
     :run(run) => @place = run.to
     :leap(entry) => {
-      jump = @pair.jump(@runner, @place, pointed)
+      spot = @pair.jump(@runner, @place, pointed).actual
       @entries.push(entry)
-      @land(jump.actual)
+
+      // After a fall, she goes back to where she took off.
+      piece = @round.piece_at(spot) else return move
+      (@footing, @place) = (piece, spot)
+      if entry.has_star { @emptied_hoops.push(piece) }
+      if piece.kind == :charged { @pair.swap() }
+      if piece.kind == :finish { @phase = :across }
     }
   }
 
   move
 }
 
-// After a fall, she goes back to where she took off.
-fn Exam.land(edit self, spot: Spot) {
-  piece = @round.piece_at(spot) else return
-  (@footing, @place) = (piece, spot)
-  if @has_star_on(piece) { @emptied_hoops.push(piece) }
-  if piece.kind == :charged { @pair.swap() }
-  if piece.kind == :finish { @phase = :across }
-}
-
 // Calls the next runner to the start. Each round begins with a swap.
 pub fn Exam.call_next(edit self) {
   claim @entries == old @entries
+
+  // The six crossings come one after another, and none can be cut short, skipped or run again.
+  spec is_due = old @phase != :crossing and (old self).crossings_begun() < 6
+  claim if not is_due { identical(self, old self) }
+  claim if is_due { @crossings_begun() == (old self).crossings_begun() + 1 }
+  claim if is_due {
+    @phase == :crossing and @footing == start_mat and @place == starting_spot
+  }
 
   if @phase == :crossing or @is_over() { return }
   if @phase == :across and @runner == :lanky {

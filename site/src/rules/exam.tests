@@ -77,3 +77,11 @@ test "wild pointing never leaves her unable to finish" (ways: List<(i8, i8)>) {
     cross(edit exam)
   }
 }
+
+test "jumping back to the start mat swaps nobody" {
+  var exam = begun()
+  _ = exam.point(corrected(exam, first_mat))
+  _ = exam.point(corrected(exam, starting_spot))
+  expect exam.entries.map(entry => entry.surface) == [some(:mat), some(:start)]
+  expect exam.pupil() == :pip
+}

@@ -50,6 +50,8 @@ pub fn Pair.habit_of(self, pupil: Pupil) -> Legs {
 }
 
 pub fn Pair.pupil_in(self, body: Body) -> Pupil {
+  claim (result.own_body != body) == @is_swapped
+
   if (body == :tiny) == @is_swapped { :greta } else { :pip }
 }
 
