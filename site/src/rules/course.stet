@@ -30,6 +30,7 @@ const strides = 40
 // Where a run by `way` ends. She pulls up at the edge rather than run off it.
 pub fn Piece.end_of_run(self, from: Spot, way: Spot) -> Spot {
   claim if @holds(from) { @holds(result) }
+  claim if @holds(from.plus(way)) { result == from.plus(way) }
 
   for stride in reverse 1..=strides {
     spot = from.plus(way.scaled(stride, strides))
@@ -59,6 +60,11 @@ pub fn Round.pieces(self) -> List<Piece> {
 
 // This is none for the bare floor.
 pub fn Round.piece_at(self, spot: Spot) -> Piece? {
+  claim if result is some(found) { @pieces().has(found) and found.holds(spot) }
+  claim if result is none {
+    every piece in @pieces() { not piece.holds(spot) }
+  }
+
   @pieces().first_where(piece => piece.holds(spot))
 }
 

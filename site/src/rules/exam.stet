@@ -24,8 +24,9 @@ pub type Exam {
 }
   // The coach has exactly one entry for each jump, in order.
   claim @entries.map(entry => entry.jump) == @pair.jumps
-  // The runner is never left standing on the floor.
+  // The runner is never left standing on the floor, or on another round's apparatus.
   claim @footing.holds(@place)
+  claim @round.pieces().has(@footing)
   // Who is in which body follows from the swaps that were due, and from no others.
   claim @pair.is_swapped == (swaps_due(@phase, @round, @entries) % 2 == 1)
   // They spend all of the first round in each other's bodies, and all of the second in their own.
@@ -63,12 +64,31 @@ pub fn Exam.this_crossing(self) -> List<Entry> {
 
 // Each hoop holds a star for each runner.
 pub fn Exam.has_star_on(self, piece: Piece) -> Bool {
+  claim if result { piece.kind == :hoop }
+
   piece.kind == :hoop and not @emptied_hoops.has(piece)
 }
 
 // What pointing there would do. She runs to a spot on the piece that she's on, and jumps to any
 // other.
 pub fn Exam.foresee(self, pointed: Spot) -> Move {
+  spec aimed = @pair.foresee(@runner, @place, pointed)
+  claim (result is :run(_)) == @footing.holds(pointed)
+
+  // A run is misjudged just as a jump would be.
+  claim if result is :run(run) {
+    run.from == @place and run.to == @footing.end_of_run(@place, @place.way_to(aimed.actual))
+  }
+
+  // The coach goes by where she came down, and not by where she meant to.
+  spec landed_on = @round.piece_at(aimed.actual)
+  claim if result is :leap(entry) {
+    entry.jump == aimed
+      and entry.round == @round
+      and entry.surface == landed_on?.kind
+      and entry.has_star == (landed_on is some(hoop) and @has_star_on(hoop))
+  }
+
   jump = @pair.foresee(@runner, @place, pointed)
   if @footing.holds(pointed) {
     to = @footing.end_of_run(@place, @place.way_to(jump.actual))
@@ -90,6 +110,21 @@ pub fn Exam.point(edit self, pointed: Spot) -> Move? {
   }
 
   claim @round == old @round and @runner == old @runner
+  claim if result is none { identical(self, old self) }
+  claim if result is some(:run(run)) { identical(self, Exam { ..old self, place: run.to }) }
+
+  // She stays where she lands, unless she fell. Only the finish ends her crossing.
+  claim if result is some(:leap(entry)) {
+    @place == (if entry.surface is none { old @place } else { entry.jump.actual })
+      and @footing == (@round.piece_at(entry.jump.actual) else old @footing)
+      and @phase == (if entry.surface is some(:finish) { :across } else { :crossing })
+  }
+
+  // The star that she wins is gone from its hoop, and the others stay as they were.
+  spec won_star = result is some(:leap(entry)) and entry.has_star
+  claim every hoop: Piece {
+    @has_star_on(hoop) == ((old self).has_star_on(hoop) and not (won_star and hoop == @footing))
+  }
 
   if @phase != :crossing { return none }
   move = @foresee(pointed)
@@ -121,6 +156,11 @@ pub fn Exam.call_next(edit self) {
   claim if is_due { @crossings_begun() == (old self).crossings_begun() + 1 }
   claim if is_due {
     @phase == :crossing and @footing == start_mat and @place == starting_spot
+  }
+
+  // Each runner finds a star in every hoop.
+  claim if is_due {
+    every piece: Piece { @has_star_on(piece) == (piece.kind == :hoop) }
   }
 
   if @phase == :crossing or @is_over() { return }
