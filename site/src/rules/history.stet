@@ -11,8 +11,12 @@ pub data History { turns: List<Turn> = [] }
 pub History is Json
 
 pub fn History.replay(self) -> Exam {
+  claim identical(result, played(@turns))
+
   var replayed = Exam()
-  for turn in @turns {
+  for at, turn in @turns {
+    invariant identical(replayed, played(@turns[..at]))
+
     match turn {
       :called_next => replayed.call_next()
       :pointed(x, y) => _ = replayed.point(Spot { x, y })
@@ -20,6 +24,18 @@ pub fn History.replay(self) -> Exam {
   }
 
   replayed
+}
+
+// The test as it stands when every one of these turns has been taken, once each and in order.
+spec fn played(turns: [Turn]) -> Exam {
+  latest = turns.last() else return Exam()
+  after_turn(played(turns[..turns.size - 1]), latest)
+}
+
+// This is only for `played`, since a spec function can't make these calls itself.
+fn after_turn(take state: Exam, turn: Turn) -> Exam {
+  if turn is :pointed(x, y) { _ = state.point(Spot { x, y }) } else { state.call_next() }
+  state
 }
 
 test "any history can be played back" (history: History) {
