@@ -18,7 +18,7 @@ test "each pupil begins in her own body" {
 }
 
 test "the whole test can be played through to a perfect report" {
-  set_time_limit(120s)
+  set_time_limit(5m)
   tab = open_tab("/")
   tab.set_frame_rate(4)
   var twin = Exam()

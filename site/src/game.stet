@@ -13,6 +13,9 @@ pub var exam = @saved.value.replay()
 pub var act = Act.resting
 pub var progress = 0.0
 
+// Whenever the player may take a turn, a reload would bring back the very test that's on screen.
+tested claim if @is_listening or @is_between_crossings { @exam == @saved.value.replay() }
+
 pub live stance = @act.stance(@progress, @exam.pupil(), @exam.place)
 
 // A quick player needn't wait while she celebrates a landing.

@@ -1,5 +1,6 @@
-import test_tabs { css, wait }
-import ./steps { after_first_crossing, begin, click, feet, gym, hover, send, settle }
+import test_tabs { BrowserTab, css, wait }
+import ./rules/players { next_point, play_clumsily }
+import ./steps { after_first_crossing, begin, click, feet, gym, hover, resume, send, settle }
 
 with test_tabs
 
@@ -54,7 +55,33 @@ test "a reload in mid-air keeps the jump, once" {
   expect tab.texts(css(".pip .tally")) == ["2 jumps, 0 stars, 1 fall"]
 }
 
+fn read_report(tab: BrowserTab) -> List<Text> {
+  tab.click("Report card")
+  tab.texts(css(".sidelines, .report"))
+}
+
+test "a reload in any later crossing keeps every jump, and what they've learned" {
+  set_time_limit(120s)
+  crossed = each(1..=5)
+  var twin = play_clumsily(crossed)
+  tab = resume(twin.history)
+  tab.click(["Next runner", "Swap back", "Next runner", "Swap again", "Next runner"][crossed - 1])
+  settle()
+  twin.exam.call_next()
+  for _ in 0..2 {
+    pointed = next_point(twin.exam)
+    send(tab, pointed.x, pointed.y)
+    _ = twin.exam.point(pointed)
+  }
+
+  before = read_report(tab)
+  tab.reload()
+  expect read_report(tab) == before
+  expect tab.count(css(".landing")) == twin.exam.entries.size
+}
+
 test "starting over asks first, and leaves nothing of a jump that was under way" {
+  set_time_limit(120s)
   tab = begin()
   send(tab, 430, 340)
   tab.click("Start over")

@@ -1,7 +1,9 @@
 // What a player does, for the page tests to share.
-import test_tabs { BrowserTab, css, open_tab, wait }
+import json
+import test_tabs { BrowserTab, css, open_blank_tab, open_tab, wait }
 import ./gym/picture { project }
 import ./rules/exam { Exam }
+import ./rules/history { History }
 import ./rules/players
 import ./rules/spot { Spot }
 
@@ -13,6 +15,15 @@ pub fn begin() -> BrowserTab {
   tab.set_frame_rate(4)
   tab.click("Swap bodies")
   settle()
+  tab
+}
+
+// Opens the page in a tab that has this game saved.
+pub fn resume(saved: History) -> BrowserTab {
+  tab = open_blank_tab()
+  tab.store(:tab, "history", json.encode(saved))
+  tab.visit("/")
+  tab.set_frame_rate(4)
   tab
 }
 

@@ -1,6 +1,7 @@
-// A practiced player, for tests that have to get across the gym.
+// A practiced player and a clumsy one, for tests that have to get across the gym.
 import ./course { Piece }
 import ./exam { Exam }
+import ./history { History }
 import ./spot { Spot }
 
 // Where to point so that she lands on `goal`. It's found by trial, as a person would find it.
@@ -40,4 +41,43 @@ pub fn cross(edit exam: Exam) {
   }
 
   panic("she's stuck on the {exam.footing.kind.noun} at {exam.place.x}")
+}
+
+// A game so far: what the player did, and what came of it without any replay.
+pub data Playthrough { history: History = History {}, exam: Exam = Exam() }
+
+fn Playthrough.call_next(edit self) {
+  @history.turns.push(:called_next)
+  @exam.call_next()
+}
+
+fn Playthrough.point(edit self, pointed: Spot) {
+  @history.turns.push(:pointed(i16(pointed.x), i16(pointed.y)))
+  _ = @exam.point(pointed)
+}
+
+// Pip falls once at the start of each crossing, and Greta three times. The lanky body also goes
+// back to a charged mat, so that Pip starts both crossings of the last round. That leaves the two
+// pupils, and the two bodies, with different figures.
+pub fn play_clumsily(crossings: Int) -> Playthrough {
+  var game = Playthrough {}
+  for _ in 0..crossings {
+    game.call_next()
+    falls = if game.exam.pupil() == :pip { 1 } else { 3 }
+    for fall in 0..falls {
+      game.point(corrected(game.exam, Spot { x: 270 + fall * 40, y: 590 }))
+    }
+
+    var goes_back = game.exam.round == :charged and game.exam.runner == :lanky
+    while game.exam.phase == :crossing {
+      behind = game.exam.footing
+      game.point(next_point(game.exam))
+      if goes_back and behind.kind == :charged and game.exam.footing != behind {
+        game.point(corrected(game.exam, behind.center))
+        goes_back = false
+      }
+    }
+  }
+
+  game
 }
