@@ -7,7 +7,7 @@ import ./rules/spot { Spot }
 import ./sound
 
 // Each tab has a test of its own, which outlasts a reload.
-live saved = storage.slot("history", History {}, area: :tab)
+live saved = storage.slot("history", History {}, area: :tab, on.outside_change: show_saved())
 
 pub var exam = @saved.value.replay()
 pub var act = Act.resting
@@ -23,7 +23,15 @@ pub live is_listening = @exam.phase == :crossing and @act is :resting | :landing
 pub live is_between_crossings = @exam.phase != :crossing and @act is :resting
 
 pub fn point(spot: Spot) {
-  if @is_listening { make_move(spot) }
+  if @is_listening and not catch_up() { make_move(spot) }
+}
+
+// A page that Back has brought from the browser's cache may have missed a later visit's turns.
+// This returns true if so, and the click that was meant for the old picture is then dropped.
+fn catch_up() -> Bool {
+  known = @saved.value
+  @saved.read_again()
+  @saved.value != known
 }
 
 action make_move(spot: Spot) {
@@ -40,6 +48,7 @@ action make_move(spot: Spot) {
 pub action call_next() {
   skip if running
 
+  if catch_up() { return }
   @saved.change(it => it.turns.push(:called_next))
   was_swapped = @exam.pair.is_swapped
   @exam.call_next()
@@ -49,10 +58,14 @@ pub action call_next() {
 }
 
 pub fn start_over() {
+  @saved.set(History {})
+  show_saved()
+}
+
+fn show_saved() {
   make_move.stop()
   call_next.stop()
-  @saved.set(History {})
-  (@exam, @act) = (Exam(), :resting)
+  (@exam, @act) = (@saved.value.replay(), :resting)
 }
 
 fn perform(script: List<Act>) {

@@ -1,4 +1,5 @@
-import test_tabs { BrowserTab, css, wait }
+import json
+import test_tabs { BrowserTab, css, open_tab, wait }
 import ./rules/players { next_point, play_clumsily }
 import ./steps { after_first_crossing, begin, click, feet, gym, hover, resume, send, settle }
 
@@ -80,6 +81,19 @@ test "a reload in any later crossing keeps every jump, and what they've learned"
   expect tab.count(css(".landing")) == twin.exam.entries.size
 }
 
+// Back can bring up a page from the browser's cache, which has missed a later visit's turns.
+test "a page that has missed some turns catches up, and takes no click on its old picture" {
+  set_time_limit(120s)
+  has_begun = each(true, false)
+  tab = if has_begun { begin() } else { open_tab("/") }
+  later = json.encode(play_clumsily(1).history)
+  tab.store(:tab, "history", later, is_heard: false)
+  if has_begun { click(tab, 430, 340) } else { tab.click("Swap bodies") }
+  settle()
+  expect tab.is_visible("Pip is across!")
+  expect tab.stored(:tab, "history") == later
+}
+
 test "starting over asks first, and leaves nothing of a jump that was under way" {
   set_time_limit(120s)
   tab = begin()
@@ -105,6 +119,23 @@ test "the game goes on when nothing can be saved" {
   tab.set_storage_full(true)
   send(tab, 430, 340)
   expect feet(tab) == "520 439"
+  tab.click("Start over")
+  tab.click("Tear it up")
+  tab.click("Swap bodies")
+  settle()
+  expect feet(tab) == "270 469" and tab.count(css(".figure.lanky.pip")) == 1
+}
+
+test "jumps that couldn't be saved are saved with the next one that can" {
+  tab = begin()
+  tab.set_storage_full(true)
+  send(tab, 526, 340)
+  send(tab, 448, 340)
+  tab.set_storage_full(false)
+  send(tab, 750, 270)
+  tab.reload()
+  tab.click("Report card")
+  expect tab.texts(css(".pip .tally")) == ["3 jumps, 0 stars, 1 fall"]
 }
 
 test "the runner remarks on her body, and then on her jump" {
