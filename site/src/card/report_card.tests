@@ -1,5 +1,8 @@
 import test_tabs { BrowserTab, css, open_tab }
-import ../steps { attributes, begin, send }
+import ../rules/exam { Entry }
+import ../rules/players { play_clumsily }
+import ../rules/spot { Spot }
+import ../steps { attributes, begin, resume, send }
 
 with test_tabs
 
@@ -41,4 +44,50 @@ test "the table has a row for each jump, in order" {
     "1 Pip Greta’s legs 2.56 m 4.08 m 1.65 m Fell on the floor",
     "2 Pip Greta’s legs 1.78 m 2.53 m 0.82 m Landed on the mat",
   ]
+}
+
+// What the card should say is worked out again here, without the helpers that it uses.
+fn centimeters(from: Spot, to: Spot) -> Int {
+  ((4 * ((to.x - from.x).pow(2) + (to.y - from.y).pow(2))).isqrt() + 1) / 2
+}
+
+fn in_meters(from: Spot, to: Spot) -> Text {
+  length = centimeters(from, to)
+  "{length / 100}.{(length % 100).zero_pad(2)} m"
+}
+
+fn expected_result(entry: Entry) -> Text {
+  if entry.has_star { return "Won a star" }
+  if entry.surface is some(kind) { "Landed on the {kind.noun}" } else { "Fell on the floor" }
+}
+
+fn expected_row(number: Int, entry: Entry) -> Text {
+  jump = entry.jump
+  who = match (jump.pupil, jump.body) {
+    (:pip, :tiny) => "Pip her own legs"
+    (:pip, :lanky) => "Pip Greta’s legs"
+    (:greta, :tiny) => "Greta Pip’s legs"
+    (:greta, :lanky) => "Greta her own legs"
+  }
+
+  "{number} {who} {in_meters(jump.takeoff, jump.intended)} {in_meters(jump.takeoff, jump.actual)} "
+    + "{in_meters(jump.intended, jump.actual)} {expected_result(entry)}"
+}
+
+test "paging through the table gives every jump of a whole game once, in order" {
+  set_time_limit(120s)
+  game = play_clumsily(6)
+  tab = resume(game.history)
+  tab.click("Report card")
+  var rows = tab.texts(css("tbody tr"))
+  for _ in 0..2 {
+    tab.click("Next page")
+    rows += tab.texts(css("tbody tr"))
+  }
+
+  expect tab.is_disabled("Next page")
+  entries = game.exam.entries
+  expect rows == List.filled_by(entries.size, i => expected_row(i + 1, entries[i]))
+  expect rows.size == 74
+  expect rows[73] == "74 Pip her own legs 3.57 m 3.18 m 0.42 m Landed on the finish"
 }

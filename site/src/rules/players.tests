@@ -57,8 +57,8 @@ fn Playthrough.point(edit self, pointed: Spot) {
 }
 
 // Pip falls once at the start of each crossing, and Greta three times. The lanky body also goes
-// back to a charged mat, so that Pip starts both crossings of the last round. That leaves the two
-// pupils, and the two bodies, with different figures.
+// back to a charged mat, so that Pip starts both crossings of the last round. So neither pupil's
+// figures are the same as the other's, or as either body's.
 pub fn play_clumsily(crossings: Int) -> Playthrough {
   var game = Playthrough {}
   for _ in 0..crossings {
