@@ -1,5 +1,7 @@
 import test_tabs { BrowserTab, css, open_tab }
+import ../rules/course { Round }
 import ../rules/exam { Entry }
+import ../rules/pair { Pupil }
 import ../rules/players { play_clumsily }
 import ../rules/spot { Spot }
 import ../steps { attributes, begin, resume, send }
@@ -90,4 +92,78 @@ test "paging through the table gives every jump of a whole game once, in order" 
   expect rows == List.filled_by(entries.size, i => expected_row(i + 1, entries[i]))
   expect rows.size == 74
   expect rows[73] == "74 Pip her own legs 3.57 m 3.18 m 0.42 m Landed on the finish"
+}
+
+test "each pupil is graded on her own jumps, whichever body she made them in" {
+  tab = resume(play_clumsily(6).history)
+  tab.click("Report card")
+  expect tab.texts(css(".pupils header"))
+    == ["Pip 38 jumps, 9 stars, 4 falls A", "Greta 36 jumps, 9 stars, 6 falls B"]
+  expect tab.texts(css(".remark"))
+    == ["Has grown a great deal this term.", "Keen. Please tell her there is no ball."]
+}
+
+test "every jump of a whole game is on each of its pupil's plots, once and in its place" {
+  set_time_limit(120s)
+  game = play_clumsily(6)
+  tab = resume(game.history)
+  tab.click("Report card")
+  pupil = each(Pupil.pip, Pupil.greta)
+  hers = game.exam.entries.filter(entry => entry.jump.pupil == pupil)
+  expect_distances(tab, ".{pupil.name} .distances", hers)
+  expect_errors(tab, ".{pupil.name} .errors", hers)
+  for round in Round.all {
+    in_round = hers.filter(entry => entry.round == round)
+    expect_landings(tab, ".{pupil.name} [data-round='{round.number}']", in_round)
+  }
+}
+
+fn is_near(drawn: Str, expected: F64, within: F64) -> Bool {
+  drawn.to_float() is some(number) and (number - expected).abs() <= within
+}
+
+fn expect_color(tab: BrowserTab, mark: Str, entry: Entry) {
+  is_borrowed = (entry.jump.pupil, entry.jump.body) is (:pip, :lanky) | (:greta, :tiny)
+  expect attributes(tab, mark, ["class"]).contains("borrowed") == is_borrowed
+}
+
+// A centimeter is 0.32 units on both axes.
+fn expect_distances(tab: BrowserTab, plot: Str, entries: [Entry]) {
+  expect tab.count(css("{plot} .mark")) == entries.size
+  for i, entry in entries {
+    (mark, jump) = ("{plot} circle:nth-of-type({i + 1})", entry.jump)
+    (x, y) = (attributes(tab, mark, ["cx"]), attributes(tab, mark, ["cy"]))
+    expect is_near(x, F64(centimeters(jump.takeoff, jump.intended)) * 0.32, 0.001)
+    expect is_near(y, F64(centimeters(jump.takeoff, jump.actual)) * -0.32, 0.001)
+    expect_color(tab, mark, entry)
+  }
+}
+
+// No jump here is over 60% out, so a percent is 1.3 units. The bars share a width of 170.
+fn expect_errors(tab: BrowserTab, plot: Str, entries: [Entry]) {
+  expect tab.count(css("{plot} .mark")) == entries.size
+  for i, entry in entries {
+    mark = "{plot} .mark:nth-last-child({entries.size - i})"
+    meant = F64(centimeters(entry.jump.takeoff, entry.jump.intended))
+    went = F64(centimeters(entry.jump.takeoff, entry.jump.actual))
+    path = attributes(tab, mark, ["d"])
+    (left, top) = path[1..].cut('h').0.cut_text(" 0V")
+    expect is_near(left, F64(i) * 170.0 / F64(entries.size), 0.001)
+    expect is_near(top else "", ((went - meant) * 100.0 / meant).round() * -1.3, 0.001)
+    expect_color(tab, mark, entry)
+  }
+}
+
+fn expect_landings(tab: BrowserTab, plan: Str, entries: [Entry]) {
+  expect tab.count(css("{plan} .landing")) == entries.size
+  for i, entry in entries {
+    landing = "{plan} .landing:nth-of-type({i + 1})"
+    (intended, actual) = (entry.jump.intended, entry.jump.actual)
+    expect attributes(tab, "{landing} .intended", ["cx", "cy"]) == "{intended.x} {intended.y}"
+    if entry.surface is none {
+      expect attributes(tab, "{landing} .fall", ["d"]).starts_with("M{actual.x} {actual.y}m")
+    } else {
+      expect attributes(tab, "{landing} .actual", ["cx", "cy"]) == "{actual.x} {actual.y}"
+    }
+  }
 }
