@@ -6,6 +6,9 @@ import ./gym/sidelines { Sidelines }
 import ./gym/stage { Stage }
 import ./toolbar { Toolbar }
 
+// No handler tears up the report without asking first.
+claim before game.start_over() { dialog.confirm returned true }
+
 // Clicking the gym would make her jump, so an arrow key also takes the focus back there.
 fn return_to_gym(event: KeyEvent) {
   if game.is_listening and event.key.starts_with("Arrow") { Window.focus("gym") }

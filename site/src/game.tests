@@ -34,6 +34,31 @@ test "a click while she's in the air is ignored" {
   expect feet(tab) == "520 439"
 }
 
+test "two fingers and a key at once make one jump, which reaches a report opened in mid-air" {
+  tab = begin()
+  tab.finger_down(gym(), 700.0, 400.0, finger: 1)
+  tab.finger_down(gym(), 430.0, 469.0, finger: 2)
+  tab.press("enter")
+  tab.finger_up(finger: 2)
+  tab.finger_up(finger: 1)
+  tab.click("Report card")
+  expect tab.is_visible("Nobody has jumped yet.")
+  settle()
+  expect tab.texts(css("tbody tr")) == ["1 Pip Greta’s legs 1.60 m 2.55 m 1.03 m Landed on the mat"]
+}
+
+test "holding Enter down makes one jump" {
+  tab = begin()
+  hover(tab, 526, 340)
+  tab.key_down("enter")
+  settle()
+  tab.key_repeat("enter")
+  tab.key_up("enter")
+  settle()
+  tab.click("Report card")
+  expect tab.texts(css(".pip .tally")) == ["1 jump, 0 stars, 1 fall"]
+}
+
 test "a press that's let go outside the gym, or a right click, moves nobody" {
   tab = begin()
   hover(tab, 430, 340)
