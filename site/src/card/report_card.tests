@@ -118,6 +118,15 @@ test "every jump of a whole game is on each of its pupil's plots, once and in it
   }
 }
 
+test "a mark names its jump by the number that it has in the table" {
+  tab = resume(play_clumsily(6).history)
+  tab.click("Report card")
+  for mark in [".distances .mark", ".errors .mark", "[data-round='3'] .landing"] {
+    expect tab.name_of(css(".pip {mark}:last-child"))
+      == "Jump 74: Pip meant 3.57 m and went 3.18 m. Landed on the finish."
+  }
+}
+
 fn is_near(drawn: Str, expected: F64, within: F64) -> Bool {
   drawn.to_float() is some(number) and (number - expected).abs() <= within
 }
