@@ -40,12 +40,16 @@ spec fn swaps_due(phase: Phase, round: Round, entries: [Entry]) -> Int {
 }
 
 pub fn Exam.new() -> Exam {
-  claim result.entries.is_empty()
+  claim result.entries.is_empty() and result.crossings_begun() == 0
 
   Exam {}
 }
 
-pub fn Exam.pupil(self) -> Pupil { @pair.pupil_in(@runner) }
+pub fn Exam.pupil(self) -> Pupil {
+  claim @pair.body_of(result) == @runner
+
+  @pair.pupil_in(@runner)
+}
 
 spec fn Exam.crossings_begun(self) -> Int {
   if @phase == :lining_up { return 0 }
