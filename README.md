@@ -20,7 +20,8 @@ tried only in Chromium.
 - **Stay off the floor,** and land in the hoops for stars. A star earns a mark and a fall loses one.
   After a fall, she goes back to where she took off.
 - **If it's too hard,** turn on "Show where she'll land". That costs no marks.
-- The report card opens at any time. Each tab has its own test, which outlasts a reload.
+- The report card opens at any time. Each tab has its own test, which outlasts a reload. If Back
+  brings up a page that has fallen behind that test, your next move only brings it up to date.
 
 ## How they misjudge
 
@@ -31,27 +32,50 @@ stops at the edge, teaches nothing, and isn't on the report.
 
 ## The rules, and what's proved
 
-These are proved for every game, of calls that return. The claims are in site/src/rules.
+These are proved for every game, of calls that return. Nothing proves that the page never panics.
+The claims are in site/src/rules, apart from the last.
 
 - **A pupil's aim is adjusted only from her own jumps.** Her habit is always exactly what those
-  jumps, in order, make of the one that she began with. (pair.stet)
+  jumps, in order, make of the one that she began with. She means to land where you point, cut short
+  only by her own habit. If she has made the same jumps in two games, then the same click, from the
+  same spot and body, gives the same jump in both, whatever the other pupil did. A run is misjudged
+  by that habit too. (pair.stet, exam.stet)
 - **Habits stay with the mind, and strength with the body.** A swap puts each mind in the other
   body, and changes neither habit. Every landing is worked out from the habit of the mind and the
-  legs of the body that made the jump. (pair.stet)
+  legs of the body that made the jump. (pair.stet, exam.stet)
 - **The report has exactly one entry for each jump, in order.** A jump adds one at the end, and a
-  run or a swap adds none. (exam.stet, report.stet)
+  run or a swap adds none. The list for a pupil's plots and grade has all of her jumps, in order,
+  and none of the other's. Drawing those lists is only tested. (exam.stet, report.stet)
+- **They swap at the start of each round and at each landing on a purple mat, and at no other
+  time.** The six crossings come in order, and only landing on the finish ends one. (exam.stet)
 - **Practice never makes her worse on the legs that she's using.** Each landing brings a wrong habit
-  closer to them, and never past them. Once it fits, she goes exactly the way that she means to.
-  (legs.stet)
-- **Between moves, the runner is always on a piece of apparatus.** (exam.stet)
+  a fifth of the way to them, give or take rounding, and never past them. Once it fits, she goes
+  exactly the way that she means to, unless a wall or the edge of a run stops her. (legs.stet)
+- **Between moves, the runner is always on a piece of this round's apparatus.** She stays where she
+  lands, and after a fall she's back where she took off. (exam.stet)
+- **Each hoop gives each runner one star,** the first time that she lands in it. A tally counts the
+  stars and falls in its list. A+, A and B take 8, 4 and 0 marks, and more stars or fewer falls
+  never lower a grade. (exam.stet, report.stet)
+- **Playing back a saved game takes every saved turn, once and in order.** That the page saves the
+  right turns, and reads them back, is only tested. (history.stet)
+- **No handler starts the game over without a yes from a dialog.** That covers every call of
+  `game.start_over`, and rests on Stet's experimental model of pages. (app.stet)
 
-These are only tested:
+The claims share some geometry with the code, so a slip there would leave them true. It's only
+tested, along with the rest of these:
 
-- The size of a lesson, the sideways veer, and the limit on what she'll try for.
-- Which piece a spot is on, the stars, the grades, and when the swaps come.
+- Adding and measuring ways, and how short a jump is cut when you point beyond her reach.
+- How far a slanting jump goes wrong. One that's straight along the gym is proved.
+- The outline of each piece, and just where a run pulls up at its edge.
+- The line between a C and a D.
 - That every star can be won without a fall, and that wild pointing never leaves her stuck.
-- All of the page: that a click makes one move, that the plots, the table and the figures show the
-  right jumps for the right pupil, reloading, starting over, keys, touch, and fitting on a phone.
+- That a reload loses nothing, in any of the six crossings, and that jumps made while storage was
+  full are saved later. Every page test also checks that the saved turns play back to the game on
+  screen, whenever the player may take a turn (the `tested claim` in game.stet).
+- That the card shows the right jumps for the right pupil. Every row of the table and every mark on
+  the plots is read back, for a game of 74 jumps in which the pupils fare differently.
+- The rest of the page: that a click makes one move, even when fingers and keys overlap, the figures
+  on the sidelines, showing each swap, starting over, keys, touch, and fitting on a phone.
 
 The drawings were checked by eye. No test listens to the sound.
 
