@@ -1,4 +1,4 @@
-import test_tabs { BrowserTab, css, open_tab }
+import test_tabs { BoundingBox, BrowserTab, css, open_tab }
 import ../rules/course { Round }
 import ../rules/exam { Entry }
 import ../rules/pair { Pupil }
@@ -175,4 +175,18 @@ fn expect_landings(tab: BrowserTab, plan: Str, entries: [Entry]) {
       expect attributes(tab, "{landing} .actual", ["cx", "cy"]) == "{actual.x} {actual.y}"
     }
   }
+}
+
+fn is_within(inner: BoundingBox, outer: BoundingBox) -> Bool {
+  outer.x <= inner.x <= outer.x + outer.width - inner.width
+    and outer.y <= inner.y <= outer.y + outer.height - inner.height
+}
+
+test "a jump that's aimed at the back wall has its ring on its own floor plan" {
+  tab = begin()
+  send(tab, 270, 220)
+  send(tab, 230, -400)
+  tab.click("Report card")
+  expect attributes(tab, ".plan .intended", ["cy"]) == "-167"
+  expect is_within(tab.bounding_box(css(".plan .intended")), tab.bounding_box(css(".plan")))
 }
