@@ -190,3 +190,37 @@ test "a jump that's aimed at the back wall has its ring on its own floor plan" {
   expect attributes(tab, ".plan .intended", ["cy"]) == "-167"
   expect is_within(tab.bounding_box(css(".plan .intended")), tab.bounding_box(css(".plan")))
 }
+
+// Each of her jumps has a mark inside each of the two charts, and inside its round's floor plan.
+fn expect_marks_within_plots(tab: BrowserTab, pupil: Pupil, entries: [Entry]) {
+  hers = entries.filter(entry => entry.jump.pupil == pupil)
+  var plots: List<(Text, Int)> = [(".distances", hers.size), (".errors", hers.size)]
+  for round in Round.all {
+    plots.push(("[data-round='{round.number}']", hers.count(entry => entry.round == round)))
+  }
+
+  for (plot, jumps) in plots {
+    if jumps == 0 { continue }
+    outline = tab.bounding_box(css(".{pupil.name} {plot}"))
+    marks = tab.bounding_boxes(css(".{pupil.name} {plot} :is(.mark, .landing)"))
+    expect marks.count(mark => is_within(mark, outline)) == jumps
+  }
+}
+
+type CrossingsDone = Int where 0 <= it <= 5
+
+test "wherever the player points, every mark is inside its own plot" (
+  crossed: CrossingsDone,
+  ways: [(i8, i8); 12],
+) {
+  set_time_limit(120s)
+  var game = play_clumsily(crossed)
+  game.call_next()
+  for way in ways {
+    game.point(game.exam.place.plus(Spot { x: Int(way.0) * 4, y: Int(way.1) * 4 }))
+  }
+
+  tab = resume(game.history)
+  tab.click("Report card")
+  for pupil in Pupil.all { expect_marks_within_plots(tab, pupil, game.exam.entries) }
+}

@@ -46,12 +46,12 @@ pub fn cross(edit exam: Exam) {
 // A game so far: what the player did, and what came of it without any replay.
 pub data Playthrough { history: History = History {}, exam: Exam = Exam() }
 
-fn Playthrough.call_next(edit self) {
+pub fn Playthrough.call_next(edit self) {
   @history.turns.push(:called_next)
   @exam.call_next()
 }
 
-fn Playthrough.point(edit self, pointed: Spot) {
+pub fn Playthrough.point(edit self, pointed: Spot) {
   @history.turns.push(:pointed(i16(pointed.x), i16(pointed.y)))
   _ = @exam.point(pointed)
 }
