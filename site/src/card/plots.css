@@ -7,8 +7,9 @@ text { fill: #675e70; font-size: 11px; text-anchor: middle; }
 .mark.borrowed { fill: var(--mind); stroke: var(--mind); }
 circle.mark { fill-opacity: 0.8; }
 
-.plan { border-radius: 8px; background: #f8eed9; }
+.plan { border-radius: 8px; background: #eee0c3; }
 .plan rect { fill: #d9d5d8; }
+.plan .floor { fill: #f8eed9; }
 .plan text { font-size: 68px; text-anchor: start; }
 
 .landing { stroke: var(--mind); stroke-width: 8; }

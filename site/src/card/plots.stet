@@ -2,7 +2,7 @@
 import ../rules/course { Piece, Round }
 import ../rules/pair { Jump }
 import ../rules/report { Line }
-import ../rules/spot { gym_depth, gym_length }
+import ../rules/spot { Spot, gym_depth, gym_length }
 import ../words
 
 fn is_borrowed(jump: Jump) -> Bool { jump.body != jump.pupil.own_body }
@@ -78,19 +78,52 @@ pub view Errors(lines: [Line]) {
   </svg>
 }
 
+// A floor plan's marks reach less than this many centimeters from their spots.
+const mark_room = 30
+
+// The part of the world that a floor plan shows.
+data Frame { left: Int, top: Int, right: Int, bottom: Int }
+
+spec fn Frame.has_room_for(self, spot: Spot) -> Bool {
+  @left + mark_room <= spot.x <= @right - mark_room
+    and @top + mark_room <= spot.y <= @bottom - mark_room
+}
+
+// She may mean to land beyond a wall, so a plan can need more room than the gym has.
+fn frame_around(spots: [Spot]) -> Frame {
+  claim result.has_room_for(Spot {}) and result.has_room_for(Spot { x: gym_length, y: gym_depth })
+  claim every spot in spots { result.has_room_for(spot) }
+
+  var left = 0, top = 0, right = gym_length, bottom = gym_depth
+  for spot in spots {
+    (left, right) = (min(left, spot.x), max(right, spot.x))
+    (top, bottom) = (min(top, spot.y), max(bottom, spot.y))
+  }
+
+  Frame {
+    left: left - mark_room,
+    top: top - mark_room,
+    right: right + mark_room,
+    bottom: bottom + mark_room,
+  }
+}
+
 // The gym from above, in centimeters.
 pub view FloorPlan(round: Round, lines: [Line]) {
+  live in_round = lines.filter(line => line.entry.round == round)
+  live frame = frame_around(@in_round.flat_map(line => [line.entry.jump.intended, line.entry.jump.actual]))
+
   <svg
     class="plan"
     data-round={round.number}
-    viewBox="0 0 {gym_length} {gym_depth}"
+    viewBox="{@frame.left} {@frame.top} {@frame.right - @frame.left} {@frame.bottom - @frame.top}"
     role="img"
     aria-label="Her landings in round {round.number}"
   >
+    <rect class="floor" width={gym_length} height={gym_depth} rx="20"/>
     for i, piece in round.pieces() key i { <Outline piece={piece}/> }
     <text x="50" y="90">"{round.number}. {round.title}"</text>
-    for line in lines {
-      if line.entry.round != round { continue }
+    for line in @in_round {
       (intended, actual) = (line.entry.jump.intended, line.entry.jump.actual)
       <g class="landing">
         <title>{caption(line)}</title>
