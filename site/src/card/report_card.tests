@@ -2,7 +2,7 @@ import test_tabs { BoundingBox, BrowserTab, css, open_tab }
 import ../rules/course { Round }
 import ../rules/exam { Entry }
 import ../rules/pair { Pupil }
-import ../rules/players { play_clumsily }
+import ../rules/players { play_clumsily, play_wildly }
 import ../rules/spot { Spot }
 import ../steps { attributes, begin, resume, send }
 
@@ -191,6 +191,13 @@ test "a jump that's aimed at the back wall has its ring on its own floor plan" {
   expect is_within(tab.bounding_box(css(".plan .intended")), tab.bounding_box(css(".plan")))
 }
 
+test "a fall against the back wall has all of its cross on the floor plan" {
+  tab = begin()
+  send(tab, 270, 128)
+  tab.click("Report card")
+  expect is_within(tab.bounding_box(css(".plan .fall")), tab.bounding_box(css(".plan")))
+}
+
 // Each of her jumps has a mark inside each of the two charts, and inside its round's floor plan.
 fn expect_marks_within_plots(tab: BrowserTab, pupil: Pupil, entries: [Entry]) {
   hers = entries.filter(entry => entry.jump.pupil == pupil)
@@ -207,19 +214,10 @@ fn expect_marks_within_plots(tab: BrowserTab, pupil: Pupil, entries: [Entry]) {
   }
 }
 
-type CrossingsDone = Int where 0 <= it <= 5
-
-test "wherever the player points, every mark is inside its own plot" (
-  crossed: CrossingsDone,
-  ways: [(i8, i8); 12],
-) {
+// Opening a page takes seconds, so this draws a few long games and not many short ones.
+test "wherever the player points, every mark is inside its own plot" {
   set_time_limit(120s)
-  var game = play_clumsily(crossed)
-  game.call_next()
-  for way in ways {
-    game.point(game.exam.place.plus(Spot { x: Int(way.0) * 4, y: Int(way.1) * 4 }))
-  }
-
+  game = play_wildly(each(0..3))
   tab = resume(game.history)
   tab.click("Report card")
   for pupil in Pupil.all { expect_marks_within_plots(tab, pupil, game.exam.entries) }

@@ -1,4 +1,5 @@
-// A practiced player and a clumsy one, for tests that have to get across the gym.
+// A practiced player, a clumsy one and a wild one, for tests that have to get across the gym.
+import random
 import ./course { Piece }
 import ./exam { Exam }
 import ./history { History }
@@ -46,12 +47,12 @@ pub fn cross(edit exam: Exam) {
 // A game so far: what the player did, and what came of it without any replay.
 pub data Playthrough { history: History = History {}, exam: Exam = Exam() }
 
-pub fn Playthrough.call_next(edit self) {
+fn Playthrough.call_next(edit self) {
   @history.turns.push(:called_next)
   @exam.call_next()
 }
 
-pub fn Playthrough.point(edit self, pointed: Spot) {
+fn Playthrough.point(edit self, pointed: Spot) {
   @history.turns.push(:pointed(i16(pointed.x), i16(pointed.y)))
   _ = @exam.point(pointed)
 }
@@ -77,6 +78,19 @@ pub fn play_clumsily(crossings: Int) -> Playthrough {
         goes_back = false
       }
     }
+  }
+
+  game
+}
+
+// A whole game in which every other point is at random, even into the walls.
+pub fn play_wildly(seed: Int) -> Playthrough {
+  var game = Playthrough {}, dice = random.new(seed)
+  while not game.exam.is_over() {
+    if game.exam.phase != :crossing { game.call_next() }
+    way = Spot { x: dice.below(1001) - 500, y: dice.below(1001) - 500 }
+    game.point(game.exam.place.plus(way))
+    if game.exam.phase == :crossing { game.point(next_point(game.exam)) }
   }
 
   game
