@@ -61,3 +61,14 @@ test "an arrow key takes the focus back to the gym" {
   tab.press("right")
   expect tab.is_focused(gym())
 }
+
+test "a double click that closes a dialog doesn't make her jump" {
+  (opener, closer) = each(("Report card", "Close"), ("Start over", "Cancel"))
+  tab = begin()
+  tab.click(opener)
+  settle()
+  tab.double_click(closer)
+  settle()
+  tab.click("Report card")
+  expect tab.texts(css(".pip .tally")) == ["0 jumps, 0 stars, 0 falls"]
+}
