@@ -1,5 +1,7 @@
-import test_tabs { css }
-import ../steps { attributes, begin, feet, gym, hover, send, settle }
+import json
+import test_tabs { BrowserTab, css, wait }
+import ../rules/history { History, Turn }
+import ../steps { attributes, begin, feet, gym, hover, resume, send, settle }
 
 with test_tabs
 
@@ -71,4 +73,66 @@ test "a double click that closes a dialog doesn't make her jump" {
   settle()
   tab.click("Report card")
   expect tab.texts(css(".pip .tally")) == ["0 jumps, 0 stars, 0 falls"]
+}
+
+fn moves_made(tab: BrowserTab) -> List<Turn> {
+  json.decode<History>(tab.stored(:tab, "history") else "").turns
+    .filter(turn => turn != :called_next)
+}
+
+type Device = mouse | finger
+
+// Presses whatever is at this pixel of the page.
+fn press_at(tab: BrowserTab, at: Point, device: Device) {
+  match device {
+    :mouse => {
+      tab.point_at(css("html"), at.x, at.y)
+      tab.pointer_down()
+      tab.pointer_up()
+    }
+    :finger => {
+      tab.finger_down(css("html"), at.x, at.y)
+      tab.finger_up()
+    }
+  }
+}
+
+fn middle_of(tab: BrowserTab, target: Str) -> Point {
+  box = tab.bounding_box(target)
+  Point { x: box.x + box.width / 2.0, y: box.y + box.height / 2.0 }
+}
+
+// Everything that can be clicked over the gym, in a crossing or just before one.
+type Clickable = own_mat | floor | story_button | close | cancel | backdrop
+
+// Opens the page with that thing showing, and says where it is.
+fn bring_up(thing: Clickable) -> (BrowserTab, Point) {
+  tab = if thing == :story_button { resume(History {}) } else { begin() }
+  if thing is :close | :backdrop { tab.click("Report card") }
+  if thing == :cancel { tab.click("Start over") }
+  settle()
+  at = match thing {
+    :own_mat => middle_of(tab, css(".figure.lanky .shadow"))
+    :floor => middle_of(tab, gym())
+    :story_button => middle_of(tab, "Swap bodies")
+    :close => middle_of(tab, "Close")
+    :cancel => middle_of(tab, "Cancel")
+    :backdrop => Point { x: 70.0, y: 300.0 }
+  }
+
+  (tab, at)
+}
+
+test "whatever is double-clicked, the second half moves nobody, but a later click does" {
+  set_time_limit(120s)
+  (tab, at) = bring_up(Clickable.all[each(0..Clickable.all.size)])
+  (device, pause, slip) = each((Device.mouse, 400ms, 2.0), (Device.finger, 250ms, 15.0))
+  press_at(tab, at, device)
+  moves = moves_made(tab)
+  wait(pause)
+  press_at(tab, at + Point { x: slip }, device)
+  settle()
+  expect moves_made(tab) == moves
+  press_at(tab, at, device)
+  expect moves_made(tab).size == moves.size + 1
 }
