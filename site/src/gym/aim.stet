@@ -1,6 +1,7 @@
 // Where the player is pointing.
 import ../game
 import ./camera
+import ./double_click
 import ./picture { Point }
 
 // These are in the picture's units.
@@ -28,7 +29,10 @@ pub fn follow(event: PointerEvent) {
 }
 
 pub fn press(event: PointerEvent) {
-  if event.button != 0 { return }
+  if event.button != 0 or double_click.is_second_half { return }
+
+  // Someone who has pressed before she's ready may try again at once.
+  if not game.is_listening { double_click.forget() }
   @pressed_id = event.id
   follow(event)
 }

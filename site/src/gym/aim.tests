@@ -1,7 +1,7 @@
 import json
 import test_tabs { BrowserTab, css, wait }
 import ../rules/history { History, Turn }
-import ../steps { attributes, begin, feet, gym, hover, resume, send, settle }
+import ../steps { attributes, begin, click, feet, gym, hover, resume, send, settle }
 
 with test_tabs
 
@@ -84,14 +84,17 @@ type Device = mouse | finger
 
 // Presses whatever is at this pixel of the page.
 fn press_at(tab: BrowserTab, at: Point, device: Device) {
+  front = if tab.count(css("dialog")) == 0 { css("html") } else { css("dialog") }
+  corner = tab.bounding_box(front)
+  (x, y) = (at.x - corner.x, at.y - corner.y)
   match device {
     :mouse => {
-      tab.point_at(css("html"), at.x, at.y)
+      tab.point_at(front, x, y)
       tab.pointer_down()
       tab.pointer_up()
     }
     :finger => {
-      tab.finger_down(css("html"), at.x, at.y)
+      tab.finger_down(front, x, y)
       tab.finger_up()
     }
   }
@@ -135,4 +138,23 @@ test "whatever is double-clicked, the second half moves nobody, but a later clic
   expect moves_made(tab) == moves
   press_at(tab, at, device)
   expect moves_made(tab).size == moves.size + 1
+}
+
+test "a click that came while she was in the air can be tried again at once" {
+  tab = begin()
+  click(tab, 430, 340)
+  wait(900ms)
+  press_at(tab, middle_of(tab, gym()), :mouse)
+  expect moves_made(tab).size == 1
+  wait(350ms)
+  press_at(tab, middle_of(tab, gym()), :mouse)
+  expect moves_made(tab).size == 2
+}
+
+test "a quick click somewhere else isn't half of a double click" {
+  tab = begin()
+  tab.click("Report card")
+  tab.click("Close")
+  send(tab, 430, 340)
+  expect feet(tab) == "520 439"
 }
