@@ -158,3 +158,14 @@ test "a quick click somewhere else isn't half of a double click" {
   send(tab, 430, 340)
   expect feet(tab) == "520 439"
 }
+
+test "a resting finger that lifts doesn't take the aim from the one that's aiming" {
+  tab = begin()
+  tab.finger_down(gym(), 700.0, 400.0, finger: 1)
+  tab.finger_down(gym(), 430.0, 469.0, finger: 2)
+  tab.finger_up(finger: 1)
+  expect tab.texts(css(".reticle")) == ["Jump 1.60 m"]
+  tab.finger_up(finger: 2)
+  settle()
+  expect feet(tab) == "520 439"
+}
