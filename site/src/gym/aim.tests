@@ -169,3 +169,20 @@ test "a resting finger that lifts doesn't take the aim from the one that's aimin
   settle()
   expect feet(tab) == "520 439"
 }
+
+test "the last finger down makes the one move, in whatever order three are lifted" {
+  set_time_limit(120s)
+  order = each([1, 2, 3], [1, 3, 2], [2, 1, 3], [2, 3, 1], [3, 1, 2], [3, 2, 1])
+  tab = begin()
+  for finger in 1..=3 {
+    tab.finger_down(gym(), F64(730 - finger * 100), 469.0, finger: finger)
+  }
+
+  var expected = List<Turn>()
+  for finger in order {
+    tab.finger_up(finger: finger)
+    settle()
+    if finger == 3 { expected.push(:pointed(430, 340)) }
+    expect moves_made(tab) == expected
+  }
+}
