@@ -21,8 +21,11 @@ pub live spot = @pointer.map(point => (point + Point { x: camera.left }).on_floo
 
 pub fn show_landing(is_shown: Bool) { @shows_landing = is_shown }
 
+// While one pointer is aiming, no other can move the aim or take it away.
+fn is_bystander(event: PointerEvent) -> Bool { @pressed_id is some(id) and id != event.id }
+
 pub fn follow(event: PointerEvent) {
-  if @pressed_id is some(id) and id != event.id { return }
+  if is_bystander(event) { return }
   is_inside = 0.0 <= event.x <= event.width and 0.0 <= event.y <= event.height
   point = Point { x: event.x, y: event.y } * (camera.width / event.width)
   @pointer = if is_inside { point } else { none }
@@ -44,7 +47,9 @@ pub fn release(event: PointerEvent) {
   @pressed_id = none
 }
 
-pub fn cancel() { (@pointer, @pressed_id) = (none, none) }
+pub fn cancel(event: PointerEvent) {
+  if not is_bystander(event) { (@pointer, @pressed_id) = (none, none) }
+}
 
 pub fn press_key(event: KeyEvent) {
   if event.ctrl or event.alt or event.meta { return }

@@ -21,8 +21,8 @@ pub view Stage(on.report) {
       on.pointerdown={aim.press(event)}
       on.pointermove={aim.follow(event)}
       on.pointerup={aim.release(event)}
-      on.pointerleave={aim.cancel()}
-      on.pointercancel={aim.cancel()}
+      on.pointerleave={aim.cancel(event)}
+      on.pointercancel={aim.cancel(event)}
     >
       <Scenery/>
       for i, piece in game.exam.round.pieces() key i {
