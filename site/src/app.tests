@@ -1,6 +1,7 @@
 import test_tabs { css, open_tab }
 import ./rules/exam { Exam }
-import ./steps { begin, cross, gym, settle }
+import ./rules/players { play_clumsily }
+import ./steps { begin, cross, gym, resume, settle }
 
 with test_tabs
 
@@ -79,4 +80,12 @@ test "a phone shows the whole gym either way up, and has room to cross it" {
 test "clicking and typing at random breaks nothing" {
   set_time_limit(120s)
   begin().run_random_steps(60)
+}
+
+test "after Play again, the keyboard is on the button that begins the new game" {
+  tab = resume(play_clumsily(6).history)
+  tab.press_in("Play again", "enter")
+  tab.press_in("Tear it up", "enter")
+  settle()
+  expect tab.is_focused("Swap bodies")
 }
