@@ -89,3 +89,17 @@ test "after Play again, the keyboard is on the button that begins the new game" 
   settle()
   expect tab.is_focused("Swap bodies")
 }
+
+test "Enter alone leads from any story card to the gym, even after starting over" {
+  set_time_limit(120s)
+  (crossed, starts_over) = (each(1..=5), each(false, true))
+  tab = resume(play_clumsily(crossed).history)
+  if starts_over {
+    tab.press_in("Start over", "enter")
+    tab.press_in("Tear it up", "enter")
+  }
+
+  tab.press("enter")
+  settle()
+  expect tab.count(css(".interlude")) == 0 and tab.is_focused(gym())
+}
