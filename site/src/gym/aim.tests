@@ -30,6 +30,16 @@ test "the forecast shows only when it's asked for, and comes true" {
   expect attributes(tab, ".past .miss", ["d"]) == "M430 469L520 439"
 }
 
+test "the forecast stays on, or off, through a reload" {
+  tab = begin()
+  for forecasts in [1, 0] {
+    tab.click("Show where she’ll land")
+    tab.reload()
+    hover(tab, 430, 340)
+    expect tab.count(css(".forecast")) == forecasts
+  }
+}
+
 test "the keyboard aims and jumps" {
   tab = begin()
   tab.press("enter")
