@@ -1,4 +1,5 @@
 // Where the player is pointing.
+import storage
 import ../game
 import ./camera
 import ./double_click
@@ -15,11 +16,12 @@ var pointer: Point? = none
 // The mouse or the finger that's down. She goes when it lifts, so a finger can aim first.
 var pressed_id: Int? = none
 
-pub var shows_landing = false
+live preference = storage.slot("shows-landing", false, area: :tab)
+pub live shows_landing = @preference.value
 
 pub live spot = @pointer.map(point => (point + Point { x: camera.left }).on_floor())
 
-pub fn show_landing(is_shown: Bool) { @shows_landing = is_shown }
+pub fn show_landing(is_shown: Bool) { @preference.set(is_shown) }
 
 // While one pointer is aiming, no other can move the aim or take it away.
 fn is_bystander(event: PointerEvent) -> Bool { @pressed_id is some(id) and id != event.id }
