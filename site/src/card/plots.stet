@@ -111,7 +111,8 @@ fn frame_around(spots: [Spot]) -> Frame {
 // The gym from above, in centimeters.
 pub view FloorPlan(round: Round, lines: [Line]) {
   live in_round = lines.filter(line => line.entry.round == round)
-  live frame = frame_around(@in_round.flat_map(line => [line.entry.jump.intended, line.entry.jump.actual]))
+  live frame =
+    frame_around(@in_round.flat_map(line => [line.entry.jump.intended, line.entry.jump.actual]))
 
   <svg
     class="plan"

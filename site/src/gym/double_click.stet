@@ -15,7 +15,10 @@ pub var is_second_half = false
 // The first half may close a dialog, and leave the second to fall on the gym. So this hears every
 // press in the window, before any handler does.
 task hear_presses {
-  window.on_pointerdown(event => if event.button == 0 { note(event.client_x, event.client_y) }, capture: true)
+  window.on_pointerdown(
+    event => if event.button == 0 { note(event.client_x, event.client_y) },
+    capture: true,
+  )
   await until false
 }
 

@@ -35,6 +35,8 @@ pub view Stage(on.report) {
       <Cast/>
     </svg>
     // Starting over can put one card in another's place, and the key has it take the focus again.
-    if game.is_between_crossings { <Interlude key={game.exam.phase} on.report={on.report()}/> }
+    if game.is_between_crossings {
+      <Interlude key={game.exam.phase} on.report={on.report()}/>
+    }
   </div>
 }
