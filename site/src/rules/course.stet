@@ -19,10 +19,23 @@ pub data Piece { kind: Kind, center: Spot }
 const toehold = 8
 
 pub fn Piece.holds(self, spot: Spot) -> Bool {
+  // All of its top holds her, and nothing that's more than 8 cm past an edge does.
+  spec off_x = (spot.x - @center.x).abs()
+  spec off_y = (spot.y - @center.y).abs()
+  claim if @kind.covers(off_x, off_y, 0) { result }
+  claim if result { @kind.covers(off_x, off_y, 8) }
+
   way = @center.way_to(spot)
   (across, deep) = (@kind.width / 2 + toehold, @kind.depth / 2 + toehold)
   if @kind.is_round { return way.x * way.x + way.y * way.y <= across * across }
   way.x.abs() <= across and way.y.abs() <= deep
+}
+
+// Whether its top, with a border this wide, reaches a spot that far from its center.
+spec fn Kind.covers(self, x: Int, y: Int, border: Int) -> Bool {
+  (width, depth) = (@width + 2 * border, @depth + 2 * border)
+  if @is_round { return 4 * (x * x + y * y) <= width * depth }
+  2 * x <= width and 2 * y <= depth
 }
 
 const strides = 40

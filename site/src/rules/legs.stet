@@ -32,9 +32,29 @@ pub fn misjudge(intended: Spot, habit: Legs, legs: Legs) -> Spot {
   // She veers by as much of the legs' pull as she doesn't expect.
   claim if intended.y == 0 { result.y == result.x * (habit.pull - legs.pull) / 1000 }
 
+  // In any direction, she's stretched and thrown in that way, to within 3 cm of rounding.
+  spec veer = legs.pull - habit.pull
+  spec whole = habit.strength * 1000
+  claim (result.x * whole - (intended.x * 1000 + intended.y * veer) * legs.strength).abs()
+    < 3 * whole
+  claim (result.y * whole - (intended.y * 1000 - intended.x * veer) * legs.strength).abs()
+    < 3 * whole
+
   ahead = intended.scaled(legs.strength, habit.strength)
   to_her_left = Spot { x: ahead.y, y: -ahead.x }
-  ahead.plus(to_her_left.scaled(legs.pull - habit.pull, 1000))
+  aside = to_her_left.scaled(legs.pull - habit.pull, 1000)
+  spec lost_x = ahead.x * habit.strength - intended.x * legs.strength
+  spec lost_y = ahead.y * habit.strength - intended.y * legs.strength
+  proof roundings_stay_small(lost_x, lost_y, aside.x * 1000 - ahead.y * veer, veer, habit.strength)
+  proof roundings_stay_small(lost_y, -lost_x, aside.y * 1000 + ahead.x * veer, veer, habit.strength)
+  ahead.plus(aside)
+}
+
+// The first three are the remainders of the divisions that go into one part of a misjudged way.
+proof fn roundings_stay_small(along: Int, across: Int, aside: Int, veer: Int, strength: Int) {
+  require along.abs() < strength and across.abs() < strength
+  require aside.abs() < 1000 and veer.abs() <= 200
+  claim (along * 1000 + across * veer + aside * strength).abs() < 3000 * strength
 }
 
 // Her habit after one more landing on these legs.

@@ -23,6 +23,12 @@ pub fn Spot.limited_to(self, limit: Size) -> Spot {
   claim if @length() <= limit { result == self }
   claim min(@x, 0) <= result.x <= max(@x, 0) and min(@y, 0) <= result.y <= max(@y, 0)
 
+  // Each part of a longer way keeps its share of the limit, to within a centimeter.
+  claim if @length() > limit {
+    (result.x * @length() - @x * limit).abs() < @length()
+      and (result.y * @length() - @y * limit).abs() < @length()
+  }
+
   length = @length()
   if length <= limit { self } else { @scaled(limit, length) }
 }
