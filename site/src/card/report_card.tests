@@ -40,6 +40,16 @@ test "the plots show each of Pip's jumps, and none for Greta" {
   expect attributes(tab, ".plan .actual", ["cx", "cy"]) == "520 300"
 }
 
+// Greta runs to (305, 161), means to go 5 m, and meets the wall after 1.73 m, which is 65% short.
+test "the error plot and its grid shrink to fit a jump that's over 60% out" {
+  var history = play_clumsily(1).history
+  history.turns.extend([:called_next, :pointed(270, 140), :pointed(295, 132), :pointed(305, -400)])
+  tab = resume(history)
+  tab.click("Report card")
+  expect attributes(tab, ".greta .errors .mark", ["d"]) == "M0 0V78h10.625V0z"
+  expect attributes(tab, ".greta .errors .grid:first-child", ["d"]) == "M0 60H170"
+}
+
 test "the table has a row for each jump, in order" {
   tab = after_two_jumps()
   expect tab.texts(css("tbody tr")) == [
