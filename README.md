@@ -31,7 +31,7 @@ The spec leaves these open.
 
 - **Click** to jump. Click on the piece that she's standing on to run there. With a finger, slide to
   aim and lift to go. With the keyboard, the arrows aim (finely with Shift), and Enter or Space goes.
-  The second half of a double click or a double tap never moves her.
+  A double click or a double tap makes one move at most, and none if it closes a dialog.
 - **Stay off the floor,** and land in the hoops for stars. A star earns a mark and a fall loses one.
   After a fall, she goes back to where she took off.
 - **If it's too hard,** turn on "Show where she'll land". That costs no marks, and outlasts a
