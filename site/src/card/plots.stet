@@ -8,7 +8,7 @@ import ../words
 fn is_borrowed(jump: Jump) -> Bool { jump.body != jump.pupil.own_body }
 
 fn percent_over(jump: Jump) -> Int {
-  words.percent_over(jump.actual_length(), jump.intended_length())
+  words.percent_over(jump.unhindered_length(), jump.intended_length())
 }
 
 fn caption(line: Line) -> Text { "Jump {line.number}: {words.commentary(line.entry)}" }
@@ -38,7 +38,7 @@ pub view Distances(lines: [Line]) {
     <text x="142" y="-12">"short"</text>
     for line in lines {
       jump = line.entry.jump
-      (x, y) = (plotted(jump.intended_length()), -plotted(jump.actual_length()))
+      (x, y) = (plotted(jump.intended_length()), -plotted(jump.unhindered_length()))
       <circle class="mark" class.borrowed={is_borrowed(jump)} cx={x} cy={y} r="3.2">
         <title>{caption(line)}</title>
       </circle>

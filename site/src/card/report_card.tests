@@ -1,6 +1,7 @@
 import test_tabs { BoundingBox, BrowserTab, css, open_tab }
 import ../rules/course { Round }
 import ../rules/exam { Entry }
+import ../rules/flights { Flight, flights_in }
 import ../rules/pair { Pupil }
 import ../rules/players { play_clumsily, play_wildly }
 import ../rules/spot { Spot }
@@ -68,13 +69,15 @@ fn in_meters(from: Spot, to: Spot) -> Text {
   "{length / 100}.{(length % 100).zero_pad(2)} m"
 }
 
-fn expected_result(entry: Entry) -> Text {
+fn expected_result(flight: Flight) -> Text {
+  entry = flight.entry
+  if flight.is_stopped() { return "Hit the wall" }
   if entry.has_star { return "Won a star" }
   if entry.surface is some(kind) { "Landed on the {kind.noun}" } else { "Fell on the floor" }
 }
 
-fn expected_row(number: Int, entry: Entry) -> Text {
-  jump = entry.jump
+fn expected_row(number: Int, flight: Flight) -> Text {
+  jump = flight.entry.jump
   who = match (jump.pupil, jump.body) {
     (:pip, :tiny) => "Pip her own legs"
     (:pip, :lanky) => "Pip Greta’s legs"
@@ -83,7 +86,7 @@ fn expected_row(number: Int, entry: Entry) -> Text {
   }
 
   "{number} {who} {in_meters(jump.takeoff, jump.intended)} {in_meters(jump.takeoff, jump.actual)} "
-    + "{in_meters(jump.intended, jump.actual)} {expected_result(entry)}"
+    + "{in_meters(jump.intended, jump.actual)} {expected_result(flight)}"
 }
 
 test "paging through the table gives every jump of a whole game once, in order" {
@@ -98,8 +101,8 @@ test "paging through the table gives every jump of a whole game once, in order" 
   }
 
   expect tab.is_disabled("Next page")
-  entries = game.exam.entries
-  expect rows == List.filled_by(entries.size, i => expected_row(i + 1, entries[i]))
+  flights = flights_in(game.exam)
+  expect rows == List.filled_by(flights.size, i => expected_row(i + 1, flights[i]))
   expect rows.size == 74
   expect rows[73] == "74 Pip her own legs 3.57 m 3.18 m 0.42 m Landed on the finish"
 }
@@ -115,15 +118,15 @@ test "each pupil is graded on her own jumps, whichever body she made them in" {
 
 test "every jump of a whole game is on each of its pupil's plots, once and in its place" {
   set_time_limit(120s)
-  game = play_clumsily(6)
+  game = if each(false, true) { play_wildly(0) } else { play_clumsily(6) }
   tab = resume(game.history)
   tab.click("Report card")
   pupil = each(Pupil.pip, Pupil.greta)
-  hers = game.exam.entries.filter(entry => entry.jump.pupil == pupil)
+  hers = flights_in(game.exam).filter(flight => flight.entry.jump.pupil == pupil)
   expect_distances(tab, ".{pupil.name} .distances", hers)
   expect_errors(tab, ".{pupil.name} .errors", hers)
   for round in Round.all {
-    in_round = hers.filter(entry => entry.round == round)
+    in_round = hers.map(flight => flight.entry).filter(entry => entry.round == round)
     expect_landings(tab, ".{pupil.name} [data-round='{round.number}']", in_round)
   }
 }
@@ -147,27 +150,27 @@ fn expect_color(tab: BrowserTab, mark: Str, entry: Entry) {
 }
 
 // A centimeter is 0.32 units on both axes.
-fn expect_distances(tab: BrowserTab, plot: Str, entries: [Entry]) {
-  expect tab.count(css("{plot} .mark")) == entries.size
-  for i, entry in entries {
-    (mark, jump) = ("{plot} circle:nth-of-type({i + 1})", entry.jump)
+fn expect_distances(tab: BrowserTab, plot: Str, flights: [Flight]) {
+  expect tab.count(css("{plot} .mark")) == flights.size
+  for i, flight in flights {
+    (mark, jump) = ("{plot} circle:nth-of-type({i + 1})", flight.entry.jump)
     (x, y) = (attributes(tab, mark, ["cx"]), attributes(tab, mark, ["cy"]))
     expect is_near(x, F64(centimeters(jump.takeoff, jump.intended)) * 0.32, 0.001)
-    expect is_near(y, F64(centimeters(jump.takeoff, jump.actual)) * -0.32, 0.001)
-    expect_color(tab, mark, entry)
+    expect is_near(y, F64(centimeters(jump.takeoff, flight.end)) * -0.32, 0.001)
+    expect_color(tab, mark, flight.entry)
   }
 }
 
 // No jump here is over 60% out, so a percent is 1.3 units. The bars share a width of 170.
-fn expect_errors(tab: BrowserTab, plot: Str, entries: [Entry]) {
-  expect tab.count(css("{plot} .mark")) == entries.size
-  for i, entry in entries {
-    mark = "{plot} .mark:nth-last-child({entries.size - i})"
+fn expect_errors(tab: BrowserTab, plot: Str, flights: [Flight]) {
+  expect tab.count(css("{plot} .mark")) == flights.size
+  for i, flight in flights {
+    (mark, entry) = ("{plot} .mark:nth-last-child({flights.size - i})", flight.entry)
     meant = F64(centimeters(entry.jump.takeoff, entry.jump.intended))
-    went = F64(centimeters(entry.jump.takeoff, entry.jump.actual))
+    went = F64(centimeters(entry.jump.takeoff, flight.end))
     path = attributes(tab, mark, ["d"])
     (left, top) = path[1..].cut('h').0.cut_text(" 0V")
-    expect is_near(left, F64(i) * 170.0 / F64(entries.size), 0.001)
+    expect is_near(left, F64(i) * 170.0 / F64(flights.size), 0.001)
     expect is_near(top else "", ((went - meant) * 100.0 / meant).round() * -1.3, 0.001)
     expect_color(tab, mark, entry)
   }

@@ -14,6 +14,9 @@ pub fn Jump.intended_length(self) -> Int { @takeoff.way_to(@intended).length() }
 
 pub fn Jump.actual_length(self) -> Int { @takeoff.way_to(@actual).length() }
 
+// How far she would have gone with no wall, which is what shows how she misjudged.
+pub fn Jump.unhindered_length(self) -> Int { @actual_length() }
+
 pub fn Jump.miss(self) -> Int { @intended.way_to(@actual).length() }
 
 pub type Pair {
@@ -83,6 +86,12 @@ pub fn Pair.foresee(self, body: Body, takeoff: Spot, pointed: Spot) -> Jump {
     == takeoff.plus(misjudge(takeoff.way_to(result.intended), @habit_of(result.pupil), body.legs))
       .kept_in_gym()
 
+  // Where no wall is in her way, she's plotted as going just as far as she did.
+  spec misjudged = misjudge(takeoff.way_to(result.intended), @habit_of(result.pupil), body.legs)
+  claim if takeoff.plus(misjudged).is_in_gym() {
+    result.unhindered_length() == result.actual_length()
+  }
+
   pupil = @pupil_in(body)
   habit = @habit_of(pupil)
   way = takeoff.way_to(pointed).limited_to(habit.strength)
@@ -124,4 +133,12 @@ pub proof fn only_her_own_jumps_matter(
   require one.jumps.filter(jump => jump.pupil == one.pupil_in(body))
     == another.jumps.filter(jump => jump.pupil == one.pupil_in(body))
   claim one.foresee(body, takeoff, pointed) == another.foresee(body, takeoff, pointed)
+}
+
+// The plots compare these two lengths, which are the same wherever in the gym she makes the jump.
+pub proof fn walls_never_change_what_is_plotted(one: Jump, another: Jump, pair: Pair, way: Spot) {
+  require one == pair.foresee(one.body, one.takeoff, one.takeoff.plus(way))
+  require another == pair.foresee(one.body, another.takeoff, another.takeoff.plus(way))
+  claim one.intended_length() == another.intended_length()
+  claim one.unhindered_length() == another.unhindered_length()
 }
