@@ -20,6 +20,7 @@ test "flying far too hard into the back wall is plotted as too far" {
   if each(false, true) { tab.reload() }
   line = "Pip meant 3.20 m and would have gone 5.08 m. Hit the wall."
   expect coachs_line(tab) == line
+  expect tab.has_text(css(".bubble"), "wall")
   expect tab.texts(css(".pip .learning")) == ["20% used to them"]
 
   tab.click("Report card")
@@ -27,7 +28,9 @@ test "flying far too hard into the back wall is plotted as too far" {
   expect tab.texts(css("tbody tr")) == ["1 Pip Greta’s legs 3.20 m 1.42 m 1.78 m Hit the wall"]
   expect_plotted(tab, "pip", "102.4 -162.56", "-76.7")
   expect attributes(tab, ".plan .fall", ["d"]).starts_with("M277 0m")
-  for mark in [".distances .mark", ".errors .mark", ".landing"] {
+  for mark in [
+    ".distances .mark", ".distances .wall", ".errors .mark", ".errors .wall", ".landing",
+  ] {
     expect tab.name_of(css(mark)) == "Jump 1: {line}"
   }
 }
@@ -47,7 +50,7 @@ test "coming down exactly on the boundary is an ordinary fall" {
   tab.click("Report card")
   expect tab.texts(css("tbody tr")) == ["1 Pip Greta’s legs 2.18 m 3.47 m 1.40 m Fell on the floor"]
   expect attributes(tab, ".plan .fall", ["d"]).starts_with("M202 0m")
-  expect not tab.has_text(css(".pupils"), "wall")
+  expect not tab.has_text(css(".pupils"), "wall") and tab.count(css(".wall")) == 0
 }
 
 test "pointing a centimeter farther brings her down on the same spot, but off the wall" {
@@ -57,7 +60,7 @@ test "pointing a centimeter farther brings her down on the same spot, but off th
   tab.click("Report card")
   expect tab.texts(css("tbody tr")) == ["1 Pip Greta’s legs 2.19 m 3.47 m 1.39 m Hit the wall"]
   expect attributes(tab, ".plan .fall", ["d"]).starts_with("M202 0m")
-  expect tab.has_text(css(".pupils"), "wall")
+  expect tab.has_text(css(".pupils"), "wall") and tab.count(css(".wall")) == 2
 }
 
 test "a jump that would have fallen short anyway is plotted as no shorter for the wall" {
@@ -71,4 +74,13 @@ test "a jump that would have fallen short anyway is plotted as no shorter for th
   expect tab.texts(css("tbody tr:last-child"))
     == ["12 Greta Pip’s legs 4.12 m 2.18 m 2.07 m Hit the wall"]
   expect_plotted(tab, "greta", "131.84 -85.76", "45.5")
+}
+
+// In these two crossings Pip hits a wall, and Greta only falls.
+test "a key explains the wall's marks only to a pupil who has one" {
+  tab = resume(play_clumsily(2).history)
+  tab.click("Report card")
+  expect tab.texts(css(".pip .key.diamond"))
+    == ["hit the wall, shown as far as she would have gone"]
+  expect tab.count(css(".greta .key.own")) == 1 and not tab.has_text(css(".pupils .greta"), "wall")
 }

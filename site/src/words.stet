@@ -41,14 +41,18 @@ pub fn advice(habit: Legs, legs: Legs) -> Text {
 }
 
 pub fn outcome(entry: Entry) -> Text {
+  claim (result == "Hit the wall") == entry.jump.hits_wall()
+
+  if entry.jump.hits_wall() { return "Hit the wall" }
   kind = entry.surface else return "Fell on the floor"
   if entry.has_star { "Won a star" } else { "Landed on the {kind.noun}" }
 }
 
 pub fn commentary(entry: Entry) -> Text {
   jump = entry.jump
-  "{jump.pupil.title} meant {meters(jump.intended_length())} and went "
-    + "{meters(jump.actual_length())}. {outcome(entry)}."
+  verb = if jump.hits_wall() { "would have gone" } else { "went" }
+  "{jump.pupil.title} meant {meters(jump.intended_length())} and {verb} "
+    + "{meters(jump.unhindered_length())}. {outcome(entry)}."
 }
 
 pub fn score(tally: Tally) -> Text {

@@ -6,6 +6,8 @@ text { fill: #675e70; font-size: 11px; text-anchor: middle; }
 .mark { fill: #f2b632; stroke: #9a6a00; stroke-width: 0.6; }
 .mark.borrowed { fill: var(--mind); stroke: var(--mind); }
 circle.mark { fill-opacity: 0.8; }
+.wall { fill: #f2b632; stroke: var(--ink); stroke-width: 1.2; }
+.wall.borrowed { fill: var(--mind); }
 
 .plan { border-radius: 8px; background: #eee0c3; }
 .plan rect { fill: #d9d5d8; }

@@ -13,6 +13,13 @@ fn percent_over(jump: Jump) -> Int {
 
 fn caption(line: Line) -> Text { "Jump {line.number}: {words.commentary(line.entry)}" }
 
+// This is pinned on the mark of a jump that hit the wall.
+view WallSign(line: Line, x: F64, y: F64) {
+  <path class="wall" class.borrowed={is_borrowed(line.entry.jump)} d="M{x} {y}m0-5l5 5l-5 5l-5-5z">
+    <title>{caption(line)}</title>
+  </path>
+}
+
 const units_per_meter = 32
 
 fn plotted(centimeters: Int) -> F64 { F64(centimeters * units_per_meter) / 100.0 }
@@ -42,6 +49,7 @@ pub view Distances(lines: [Line]) {
       <circle class="mark" class.borrowed={is_borrowed(jump)} cx={x} cy={y} r="3.2">
         <title>{caption(line)}</title>
       </circle>
+      if jump.hits_wall() { <WallSign line={line} x={x} y={y}/> }
     }
   </svg>
 }
@@ -51,10 +59,11 @@ pub view Errors(lines: [Line]) {
   live worst = lines.map(line => percent_over(line.entry.jump).abs()).max() else 0
   live scale = 78.0 / F64(max(@worst, 60))
   live slot = 170.0 / F64(max(lines.size, 10))
+  live bar_width = @slot * 0.625
 
   <svg
     class="errors"
-    viewBox="-38 -89 210 208"
+    viewBox="-34 -89 210 208"
     role="img"
     aria-label="The error of each jump, in order"
   >
@@ -66,14 +75,16 @@ pub view Errors(lines: [Line]) {
     <text x="85" y="113">"her jumps, in order"</text>
     for i, line in lines {
       jump = line.entry.jump
+      left = F64(i) * @slot
       top = (F64(-percent_over(jump)) * @scale).round_to(1)
       <path
         class="mark"
         class.borrowed={is_borrowed(jump)}
-        d="M{F64(i) * @slot} 0V{top}h{@slot * 0.625}V0z"
+        d="M{left} 0V{top}h{@bar_width}V0z"
       >
         <title>{caption(line)}</title>
       </path>
+      if jump.hits_wall() { <WallSign line={line} x={left + @bar_width / 2.0} y={top}/> }
     }
   </svg>
 }

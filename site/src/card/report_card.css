@@ -71,3 +71,4 @@ figcaption b { margin-right: auto; color: var(--ink); }
 
 .key.own { --mind: #f2b632; }
 .key.hollow::before { background: #fff; }
+.key.diamond::before { border-color: var(--ink); border-radius: 0; background: none; rotate: 45deg; }

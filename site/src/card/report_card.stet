@@ -72,6 +72,9 @@ view Plots(lines: [Line]) {
       <b>"How far she went"</b>
       <span class="key">"borrowed legs"</span>
       <span class="key own">"her own"</span>
+      if lines.any(line => line.entry.jump.hits_wall()) {
+        <span class="key diamond">"hit the wall, shown as far as she would have gone"</span>
+      }
     </figcaption>
     <div class="side-by-side"><Distances lines={lines}/><Errors lines={lines}/></div>
   </figure>

@@ -2,6 +2,7 @@ import test_tabs { BoundingBox, BrowserTab, css, open_tab }
 import ../rules/course { Round }
 import ../rules/exam { Entry }
 import ../rules/flights { Flight, flights_in }
+import ../rules/history { History, Turn }
 import ../rules/pair { Pupil }
 import ../rules/players { play_clumsily, play_wildly }
 import ../rules/spot { Spot }
@@ -41,14 +42,15 @@ test "the plots show each of Pip's jumps, and none for Greta" {
   expect attributes(tab, ".plan .actual", ["cx", "cy"]) == "520 300"
 }
 
-// Greta runs to (305, 161), means to go 5 m, and meets the wall after 1.73 m, which is 65% short.
+// Greta edges up to (337, 347), means to go 3 cm, and goes 1 cm, which is 67% short.
 test "the error plot and its grid shrink to fit a jump that's over 60% out" {
   var history = play_clumsily(1).history
-  history.turns.extend([:called_next, :pointed(270, 140), :pointed(295, 132), :pointed(305, -400)])
+  history.turns.extend([:called_next, :pointed(338, 340), :pointed(338, 346), :pointed(338, 347)])
+  history.turns.extend([:pointed(338, 347), :pointed(339, 349)])
   tab = resume(history)
   tab.click("Report card")
   expect attributes(tab, ".greta .errors .mark", ["d"]) == "M0 0V78h10.625V0z"
-  expect attributes(tab, ".greta .errors .grid:first-child", ["d"]) == "M0 60H170"
+  expect attributes(tab, ".greta .errors .grid:first-child", ["d"]).starts_with("M0 58.2")
 }
 
 test "the table has a row for each jump, in order" {
@@ -149,6 +151,17 @@ fn expect_color(tab: BrowserTab, mark: Str, entry: Entry) {
   expect attributes(tab, mark, ["class"]).contains("borrowed") == is_borrowed
 }
 
+// A mark has a diamond in its own color, centered on (x, y), exactly when a wall stopped her.
+fn expect_wall_sign(tab: BrowserTab, mark: Str, flight: Flight, x: F64, y: Str) {
+  sign = "{mark} + .wall"
+  expect tab.count(css(sign)) == if flight.is_stopped() { 1 } else { 0 }
+  if not flight.is_stopped() { return }
+  path = attributes(tab, sign, ["d"])
+  (left, top) = path[1..].cut('m').0.cut(' ')
+  expect is_near(left, x, 0.001) and top == y
+  expect_color(tab, sign, flight.entry)
+}
+
 // A centimeter is 0.32 units on both axes.
 fn expect_distances(tab: BrowserTab, plot: Str, flights: [Flight]) {
   expect tab.count(css("{plot} .mark")) == flights.size
@@ -158,6 +171,7 @@ fn expect_distances(tab: BrowserTab, plot: Str, flights: [Flight]) {
     expect is_near(x, F64(centimeters(jump.takeoff, jump.intended)) * 0.32, 0.001)
     expect is_near(y, F64(centimeters(jump.takeoff, flight.end)) * -0.32, 0.001)
     expect_color(tab, mark, flight.entry)
+    expect_wall_sign(tab, mark, flight, x.to_float() else 0.0, y)
   }
 }
 
@@ -165,7 +179,7 @@ fn expect_distances(tab: BrowserTab, plot: Str, flights: [Flight]) {
 fn expect_errors(tab: BrowserTab, plot: Str, flights: [Flight]) {
   expect tab.count(css("{plot} .mark")) == flights.size
   for i, flight in flights {
-    (mark, entry) = ("{plot} .mark:nth-last-child({flights.size - i})", flight.entry)
+    (mark, entry) = ("{plot} :nth-child({i + 1} of .mark)", flight.entry)
     meant = F64(centimeters(entry.jump.takeoff, entry.jump.intended))
     went = F64(centimeters(entry.jump.takeoff, flight.end))
     path = attributes(tab, mark, ["d"])
@@ -173,6 +187,7 @@ fn expect_errors(tab: BrowserTab, plot: Str, flights: [Flight]) {
     expect is_near(left, F64(i) * 170.0 / F64(flights.size), 0.001)
     expect is_near(top else "", ((went - meant) * 100.0 / meant).round() * -1.3, 0.001)
     expect_color(tab, mark, entry)
+    expect_wall_sign(tab, mark, flight, (F64(i) + 0.3125) * 170.0 / F64(flights.size), top else "")
   }
 }
 
@@ -209,6 +224,15 @@ test "a fall against the back wall has all of its cross on the floor plan" {
   send(tab, 270, 128)
   tab.click("Report card")
   expect is_within(tab.bounding_box(css(".plan .fall")), tab.bounding_box(css(".plan")))
+}
+
+test "the wall's signs stay inside their plots, from the first jump to the hundredth" {
+  tab = resume(History { turns: [Turn.called_next] + List.filled(100, Turn.pointed(270, 900)) })
+  tab.click("Report card")
+  for plot in [".distances", ".errors"] {
+    outline = tab.bounding_box(css(plot))
+    expect tab.bounding_boxes(css("{plot} .wall")).count(sign => is_within(sign, outline)) == 100
+  }
 }
 
 // Each of her jumps has a mark inside each of the two charts, and inside its round's floor plan.

@@ -23,7 +23,15 @@ fn follow(act: Act, place: Spot, edit ground: Point) {
 
 test "the somersault is Pip's, even in Greta's body" {
   (takeoff, landing) = (Spot {}, Spot { x: 200 })
-  jump = Jump { pupil: :pip, body: :lanky, takeoff, intended: landing, actual: landing }
+  jump = Jump {
+    pupil: :pip,
+    body: :lanky,
+    takeoff,
+    intended: landing,
+    unhindered: landing,
+    actual: landing,
+  }
+
   expect in_flight(jump, 1.0).spin == 360.0
   expect in_flight(Jump { ..jump, pupil: :greta }, 1.0).spin == 0.0
 }

@@ -1,5 +1,5 @@
 // The apparatus that's laid out for each round of the test.
-import ./spot { Spot }
+import ./spot { Spot, gym_depth, gym_length }
 
 // `width` and `depth` are in centimeters.
 pub table Kind | noun: Str      | width: Int | depth: Int | is_round: Bool {
@@ -77,6 +77,9 @@ pub fn Round.piece_at(self, spot: Spot) -> Piece? {
   claim if result is none {
     every piece in @pieces() { not piece.holds(spot) }
   }
+
+  // No piece reaches a wall.
+  claim if result is not none { 0 < spot.x < gym_length and 0 < spot.y < gym_depth }
 
   @pieces().first_where(piece => piece.holds(spot))
 }

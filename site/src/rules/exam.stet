@@ -93,6 +93,11 @@ pub fn Exam.foresee(self, pointed: Spot) -> Move {
       and entry.has_star == (landed_on is some(hoop) and @has_star_on(hoop))
   }
 
+  // Hitting a wall is always a fall.
+  claim if result is :leap(entry) and entry.jump.hits_wall() {
+    entry.surface is none and not entry.has_star
+  }
+
   jump = @pair.foresee(@runner, @place, pointed)
   if @footing.holds(pointed) {
     to = @footing.end_of_run(@place, @place.way_to(jump.actual))

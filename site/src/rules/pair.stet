@@ -1,21 +1,35 @@
 // The two pupils: who is in which body, what each has learned, and every jump that they've made.
 import ./legs { Body, Legs, learn, misjudge }
-import ./spot { Spot }
+import ./spot { Spot, gym_depth, gym_length }
 
 pub table Pupil | title: Str | own_body: Body {
   pip           | "Pip"      | :tiny
   greta         | "Greta"    | :lanky
 }
 
-// `intended` is where the pupil meant to land, and `actual` is where she did.
-pub data Jump { pupil: Pupil, body: Body, takeoff: Spot, intended: Spot, actual: Spot }
+// `intended` is where the pupil meant to land, `unhindered` is where she would have with no walls,
+// and `actual` is where she did.
+pub data Jump {
+  pupil: Pupil,
+  body: Body,
+  takeoff: Spot,
+  intended: Spot,
+  unhindered: Spot,
+  actual: Spot,
+}
 
 pub fn Jump.intended_length(self) -> Int { @takeoff.way_to(@intended).length() }
 
 pub fn Jump.actual_length(self) -> Int { @takeoff.way_to(@actual).length() }
 
 // How far she would have gone with no wall, which is what shows how she misjudged.
-pub fn Jump.unhindered_length(self) -> Int { @actual_length() }
+pub fn Jump.unhindered_length(self) -> Int {
+  claim if not @hits_wall() { result == @actual_length() }
+
+  @takeoff.way_to(@unhindered).length()
+}
+
+pub fn Jump.hits_wall(self) -> Bool { @actual != @unhindered }
 
 pub fn Jump.miss(self) -> Int { @intended.way_to(@actual).length() }
 
@@ -82,21 +96,20 @@ pub fn Pair.foresee(self, body: Body, takeoff: Spot, pointed: Spot) -> Jump {
   claim result.intended == takeoff.plus(takeoff.way_to(pointed).limited_to(believed_reach))
 
   // The habit is the mind's and the strength is the body's, however often they've swapped.
-  claim result.actual
+  claim result.unhindered
     == takeoff.plus(misjudge(takeoff.way_to(result.intended), @habit_of(result.pupil), body.legs))
-      .kept_in_gym()
+  claim result.actual == result.unhindered.kept_in_gym()
 
-  // Where no wall is in her way, she's plotted as going just as far as she did.
-  spec misjudged = misjudge(takeoff.way_to(result.intended), @habit_of(result.pupil), body.legs)
-  claim if takeoff.plus(misjudged).is_in_gym() {
-    result.unhindered_length() == result.actual_length()
-  }
+  // She hits a wall if she would have come down beyond any side, but not if exactly on one.
+  spec end = result.unhindered
+  claim result.hits_wall() == (end.x < 0 or end.x > gym_length or end.y < 0 or end.y > gym_depth)
 
   pupil = @pupil_in(body)
   habit = @habit_of(pupil)
   way = takeoff.way_to(pointed).limited_to(habit.strength)
-  actual = takeoff.plus(misjudge(way, habit, body.legs)).kept_in_gym()
-  Jump { pupil, body, takeoff, intended: takeoff.plus(way), actual }
+  unhindered = takeoff.plus(misjudge(way, habit, body.legs))
+  actual = unhindered.kept_in_gym()
+  Jump { pupil, body, takeoff, intended: takeoff.plus(way), unhindered, actual }
 }
 
 pub fn Pair.jump(edit self, body: Body, takeoff: Spot, pointed: Spot) -> Jump {
