@@ -1,5 +1,7 @@
 import test_tabs { BrowserTab, css }
-import ../steps { begin, send }
+import ../rules/history { History, Turn }
+import ../rules/players { play_clumsily }
+import ../steps { begin, resume, send }
 
 with test_tabs
 
@@ -19,4 +21,51 @@ test "a phone shows all seven facts of a jump" {
   expect tab.texts(css("tbody tr > *"))
     == ["1", "Pip", "Greta’s legs", "3.20 m", "1.42 m", "1.78 m", "Hit the wall"]
   expect_in_view(tab, css("tbody tr > *"), 7)
+}
+
+fn expect_nothing_to_the_side(tab: BrowserTab, rows: Int) {
+  expect_in_view(tab, css("tbody tr > *"), rows * 7)
+  for box in ["html", ".report", ".data-table"] { expect not tab.overflows_horizontally(css(box)) }
+}
+
+test "from 320 px up, every jump of a whole game is in view, once and in order" {
+  set_time_limit(120s)
+  tab = resume(play_clumsily(6).history)
+  tab.click("Report card")
+  for rows in [25, 25, 24] {
+    tab.resize(1280, 750)
+    on_a_wide_screen = tab.texts(css("tbody tr"))
+    expect on_a_wide_screen.any(row => row.ends_with("Landed on the vaulting box"))
+    for width in [320, 390, 480, 600, 700, 768, 800, 830, 840, 1024] {
+      tab.resize(width, 750)
+      expect tab.texts(css("tbody tr")) == on_a_wide_screen
+      expect_nothing_to_the_side(tab, rows)
+    }
+
+    if rows == 25 { tab.click("Next page") }
+  }
+}
+
+test "a table of many pages still fits the narrowest phone" {
+  set_time_limit(120s)
+  tab = resume(History { turns: [Turn.called_next] + List.filled(250, Turn.pointed(270, 900)) })
+  tab.resize(320, 750)
+  tab.click("Report card")
+  for _ in 0..6 {
+    expect_nothing_to_the_side(tab, 25)
+    expect_in_view(tab, "Previous page", 1)
+    expect_in_view(tab, "Next page", 1)
+    tab.click("Next page")
+  }
+}
+
+test "a wide screen has each jump on one line, under the headings" {
+  tab = resume(play_clumsily(1).history)
+  tab.resize(each(900, 1280), 750)
+  tab.click("Report card")
+  expect tab.texts(css("thead th"))
+    == ["Jump", "Pupil", "On", "Intended", "Actual", "Off by", "Result"]
+  facts = tab.bounding_boxes(css("tbody tr:first-child > *"))
+  expect facts.map(box => box.x) == tab.bounding_boxes(css("thead th")).map(box => box.x)
+  expect facts.all(box => box.y == facts[0].y)
 }
