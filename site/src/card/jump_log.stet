@@ -43,6 +43,12 @@ pub view JumpLog(lines: [Line]) {
   live rows = lines.map(row_for)
   live table = data_table.table(@rows, row => "{row.number}", @columns)
 
-  <data_table.Table table={@table} label="Every jump" empty="Nobody has jumped yet." cards={false}/>
+  // With in-pane, each row becomes a card whenever the report is too narrow for seven columns.
+  <data_table.Table
+    table={@table}
+    label="Every jump"
+    empty="Nobody has jumped yet."
+    class="in-pane"
+  />
   <data_table.Footer table={@table}/>
 }

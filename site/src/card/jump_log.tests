@@ -21,6 +21,11 @@ test "a phone shows all seven facts of a jump" {
   expect tab.texts(css("tbody tr > *"))
     == ["1", "Pip", "Greta’s legs", "3.20 m", "1.42 m", "1.78 m", "Hit the wall"]
   expect_in_view(tab, css("tbody tr > *"), 7)
+
+  // A card draws each cell's data-label beside it.
+  distances =
+    ["Intended", "Actual", "Off by"].flat_map(name => tab.texts(css("[data-label='{name}']")))
+  expect distances == ["3.20 m", "1.42 m", "1.78 m"]
 }
 
 fn expect_nothing_to_the_side(tab: BrowserTab, rows: Int) {
