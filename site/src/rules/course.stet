@@ -45,12 +45,25 @@ pub fn Piece.end_of_run(self, from: Spot, way: Spot) -> Spot {
   claim if @holds(from) { @holds(result) }
   claim if @holds(from.plus(way)) { result == from.plus(way) }
 
+  // She goes some number of fortieths along her line, and no greater number is on the piece.
+  claim any gone in 0..=40 {
+    result == from.plus(way.scaled(gone, 40)) and @holds_nothing_past(from, way, gone)
+  }
+
   for stride in reverse 1..=strides {
+    invariant @holds_nothing_past(from, way, stride)
+
     spot = from.plus(way.scaled(stride, strides))
     if @holds(spot) { return spot }
   }
 
   from
+}
+
+spec fn Piece.holds_nothing_past(self, from: Spot, way: Spot, gone: Int) -> Bool {
+  every farther in 1..=40 {
+    farther <= gone or not @holds(from.plus(way.scaled(farther, 40)))
+  }
 }
 
 pub table Round | number: Int | title: Str {

@@ -11,6 +11,26 @@ test "a run stops at the edge" {
   expect mat.end_of_run(Spot {}, Spot { x: 200 }) == Spot { x: 105 }
 }
 
+test "a run that's too long ends on its line and near the edge, whatever the piece or direction" (
+  kind: Kind,
+) {
+  (ground, from) = (piece(kind, 1000, 300), Spot { x: 1020, y: 285 })
+  length = each(260, 500)
+  for degrees in 0..360 by 5 {
+    angle = F64(degrees).to_radians()
+    end = ground.end_of_run(from, heading(angle, length))
+    gone = from.way_to(end)
+    expect ground.holds(end)
+    expect gone.way_to(heading(angle, gone.length())).length() <= 2
+    expect not ground.holds(from.plus(heading(angle, gone.length() + length / 40 + 3)))
+  }
+}
+
+fn heading(angle: F64, length: Int) -> Spot {
+  (x, y) = (angle.cos() * F64(length), angle.sin() * F64(length))
+  Spot { x: x.round().to_int_clamped(), y: y.round().to_int_clamped() }
+}
+
 test "no pieces overlap" (round: Round) {
   pieces = round.pieces()
   for x in 0..spot.gym_length by 10 {

@@ -28,6 +28,30 @@ test "a run is misjudged too, but isn't a jump" {
   expect exam.entries.is_empty() and exam.pair.habit_of(:pip).strength == 320
 }
 
+test "a run off the back of the start mat pulls up at its edge" {
+  var exam = begun()
+  _ = exam.point(Spot { x: 100, y: 340 })
+  expect exam.place == Spot { x: 45, y: 385 } and exam.entries.is_empty()
+}
+
+test "a run out of a hoop pulls up at its rim" {
+  var exam = begun()
+  _ = exam.point(Spot { x: 431, y: 366 })
+  _ = exam.point(Spot { x: 696, y: 449 })
+  expect exam.place == Spot { x: 789, y: 460 } and exam.footing.kind == :hoop
+  _ = exam.point(Spot { x: 848, y: 460 })
+  expect exam.place == Spot { x: 851, y: 453 }
+  expect exam.entries.map(entry => (entry.surface, entry.has_star))
+    == [(some(:mat), false), (some(:hoop), true)]
+}
+
+// Heading for (-73, 408) would take her to (48, 384), but saved games depend on where she stops.
+test "a run that would end beyond a wall heads for the nearest spot on that wall" {
+  var exam = begun()
+  _ = exam.point(Spot { x: 50, y: 340 })
+  expect exam.place == Spot { x: 48, y: 396 } and exam.entries.is_empty()
+}
+
 test "a hoop gives its star only once" {
   var exam = begun()
   while exam.footing.kind != :hoop { _ = exam.point(next_point(exam)) }

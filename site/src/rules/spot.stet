@@ -15,6 +15,9 @@ pub fn Spot.length(self) -> Int { F64(@x).hypot(F64(@y)).round().to_int_clamped(
 pub fn Spot.scaled(self, times: Int, over: Int) -> Spot {
   require over > 0
 
+  // Each part is within a centimeter of its exact share.
+  claim (result.x * over - @x * times).abs() < over and (result.y * over - @y * times).abs() < over
+
   Spot { x: @x * times / over, y: @y * times / over }
 }
 
