@@ -13,43 +13,55 @@ tried only in Chromium.
     stet prove          # proves the claims
     stet test           # runs the tests, which need Node 22.15 or later, and Chromium
 
-## Questions for the owner
-
-The spec leaves these open.
-
-- **Should a jump that a wall stops count as falling short?** The report uses where she came down.
-  So a pupil who goes 56% too far can be plotted as 50% short, and her remark agrees. Such jumps
-  could be marked "Hit the wall" instead.
-- **Should a game outlast its tab?** Closing the tab loses the game and its report, without a
-  warning. Keeping it would mean that all tabs share one game.
-- **Should the plots number their marks?** A mouse that rests on a mark shows which jump it is.
-  With a keyboard or a finger, the table has the same facts, but doesn't say which mark is which.
-- **With two fingers down, which one aims?** It's the later, so a resting thumb does no harm, but a
-  palm that brushes the gym makes her jump. Choosing the earlier would reverse that.
-
 ## How to play
 
 - **Click** to jump. Click on the piece that she's standing on to run there. With a finger, slide to
   aim and lift to go. With the keyboard, the arrows aim (finely with Shift), and Enter or Space goes.
-  A double click or a double tap makes one move at most, and none if it closes a dialog.
+  A double click or a double tap makes one move at most, and none if it closes a dialog. With two
+  fingers down, the later one aims.
 - **Stay off the floor,** and land in the hoops for stars. A star earns a mark and a fall loses one.
-  After a fall, she goes back to where she took off.
+  After a fall, she goes back to where she took off. An A+ takes 8 marks, an A 4, a B 0 and a C -5.
+  Anything lower is a D.
 - **If it's too hard,** turn on "Show where she'll land". That costs no marks, and outlasts a
   reload.
-- The report card opens at any time. Each tab has its own test, which outlasts a reload. If Back
-  brings up a page that has fallen behind that test, your next move only brings it up to date.
+- **The report card** opens at any time. Its plots don't number their marks, but a mouse that rests
+  on one shows which jump it is. In a window under about 840 px wide, each row of "Every jump"
+  becomes a card that names its facts, so from 320 px up nothing scrolls sideways.
+- **A game belongs to its tab,** and ends with it. It outlasts a reload. If Back brings up a page
+  that has fallen behind that game, your next move only brings it up to date.
 
 ## How they misjudge
 
 A body has *legs*: a strength, and a pull to one side. A mind has a *habit*: the legs that it
 expects. She tries for no more than she believes she can reach, and goes wrong by the difference
-between the two. Each jump, even a fall, closes a fifth of that gap. A run is misjudged too, but it
-stops at the edge, teaches nothing, and isn't on the report.
+between the two. Each jump, even a fall, closes a fifth of that gap.
+
+| Body | Strength (its longest jump) | Pull |
+|-|-|-|
+| Pip's, the tiny one | 3.20 m | None |
+| Greta's, the lanky one | 5.00 m | 20 cm to her left for each meter forward |
+
+A run is misjudged too, but it teaches nothing, and isn't on the report. One that would leave her
+piece goes along its line and stops at the edge, within a fortieth of the run's length, give or take
+rounding. If it would have ended beyond a wall, its line runs to the nearest spot on that wall.
+Saved games depend on that.
+
+## Hitting the wall
+
+A jump hits the wall when it would otherwise have come down beyond any of the gym's four sides.
+Coming down exactly on the boundary is an ordinary fall.
+
+- It's one jump and one fall, and teaches her as much as any other.
+- Its Result is "Hit the wall". Actual, Off by and the floor plan go by where she came down.
+- The coach and its marks' captions say how far she "would have gone", and both plots under "How far
+  she went" use that distance. Its marks there are diamonds in the color of the legs that she had.
+  A pupil's key explains them only if she has one.
+- What she says aloud is about the wall, and never about going too far or short.
 
 ## The rules, and what's proved
 
 These are proved for every game, of calls that return. Nothing proves that the page never panics.
-The claims are in site/src/rules, apart from the last.
+The claims are in site/src/rules, apart from those in words.stet and app.stet.
 
 - **A pupil's aim is adjusted only from her own jumps.** Her habit is always exactly what those
   jumps, in order, make of the one that she began with. She means to land where you point, cut short
@@ -64,6 +76,13 @@ The claims are in site/src/rules, apart from the last.
 - **The report has exactly one entry for each jump, in order.** A jump adds one at the end, and a
   run or a swap adds none. The list for a pupil's plots and grade has all of her jumps, in order,
   and none of the other's. Drawing those lists is only tested. (exam.stet, report.stet)
+- **A jump's result is "Hit the wall" exactly when a wall stopped it,** and that's always a fall.
+  The two lengths that the plots are given are the same wherever in the gym she makes that jump, so
+  no wall changes them. Drawing them, and the words of the coach and the pupils, are only tested.
+  (pair.stet, exam.stet, words.stet)
+- **A run goes as far along its line as her piece allows,** in fortieths of its length, each to
+  within a centimeter along and across the gym. That's so in any direction and on any piece.
+  (course.stet, spot.stet, exam.stet)
 - **They swap at the start of each round and at each landing on a purple mat, and at no other
   time.** The six crossings come in order, and only landing on the finish ends one. (exam.stet)
 - **Practice never makes her habit worse for the legs that she's using.** Each landing brings a
@@ -85,16 +104,18 @@ The claims share some geometry with the code, so a slip there would leave them t
 tested, along with the rest of these:
 
 - Adding and measuring ways.
-- That a toehold on an edge counts, just where a run pulls up, and that each piece is drawn at the
-  place and size that the rules give it.
+- That a toehold on an edge counts, and that each piece is drawn at the place and size that the
+  rules give it.
 - The line between a C and a D.
 - That every star can be won without a fall, and that wild pointing never leaves her stuck.
+- That three recorded games keep their landings, habits, stars, falls and grades.
 - That a reload loses nothing, in any of the six crossings, and that jumps made while storage was
   full are saved later. Every page test also checks that the saved turns play back to the game on
   screen, whenever the player may take a turn (the `tested claim` in game.stet).
 - That the card shows the right jumps for the right pupil. Every row of the table and every mark on
-  the plots is read back, for a game of 74 jumps in which the pupils fare differently. In three games of
-  wild aim, every mark is measured to be inside its own plot.
+  the plots is read back, for a game of 74 jumps in which the pupils fare differently, and every
+  mark for a game of wild aim. In three such games, every mark is measured to be inside its own plot.
+- That every fact of every jump is in view, which is measured at ten widths from 320 px up.
 - The rest of the page: that a click makes one move, even when it's doubled or fingers and keys
   overlap, the figures on the sidelines, showing each swap, starting over, keys and their focus,
   touch, and fitting on a phone.
