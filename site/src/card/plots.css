@@ -8,6 +8,7 @@ text { fill: #675e70; font-size: 11px; text-anchor: middle; }
 circle.mark { fill-opacity: 0.8; }
 .wall { fill: #f2b632; stroke: var(--ink); stroke-width: 1.2; }
 .wall.borrowed { fill: var(--mind); }
+.mark:has(+ .wall) { fill-opacity: 0.3; }
 
 .plan { border-radius: 8px; background: #eee0c3; }
 .plan rect { fill: #d9d5d8; }

@@ -77,14 +77,12 @@ pub view Errors(lines: [Line]) {
       jump = line.entry.jump
       left = F64(i) * @slot
       top = (F64(-percent_over(jump)) * @scale).round_to(1)
-      <path
-        class="mark"
-        class.borrowed={is_borrowed(jump)}
-        d="M{left} 0V{top}h{@bar_width}V0z"
-      >
+      <path class="mark" class.borrowed={is_borrowed(jump)} d="M{left} 0V{top}h{@bar_width}V0z">
         <title>{caption(line)}</title>
       </path>
-      if jump.hits_wall() { <WallSign line={line} x={left + @bar_width / 2.0} y={top}/> }
+      if jump.hits_wall() {
+        <WallSign line={line} x={left + @bar_width / 2.0} y={top}/>
+      }
     }
   </svg>
 }
