@@ -26,7 +26,8 @@ tried only in Chromium.
   reload.
 - **The report card** opens at any time. Its plots don't number their marks, but a mouse that rests
   on one shows which jump it is. In a window under about 840 px wide, each row of "Every jump"
-  becomes a card that names its facts, so from 320 px up nothing scrolls sideways.
+  becomes a card that names its facts, so from 320 px up nothing scrolls sideways. The plots'
+  labels are never under 10 px at those widths.
 - **A game belongs to its tab,** and ends with it. It outlasts a reload. If Back brings up a page
   that has fallen behind that game, your next move only brings it up to date.
 
@@ -48,8 +49,8 @@ Saved games depend on that.
 
 ## Hitting the wall
 
-A jump hits the wall when it would otherwise have come down beyond any of the gym's four sides.
-Coming down exactly on the boundary is an ordinary fall.
+A jump hits the wall when it would otherwise have come down beyond any of the gym's four sides, and
+no obstacle stops it. Coming down exactly on the boundary is an ordinary fall.
 
 - It's one jump and one fall, and teaches her as much as any other.
 - Its Result is "Hit the wall". Actual, Off by and the floor plan go by where she came down.
@@ -57,6 +58,40 @@ Coming down exactly on the boundary is an ordinary fall.
   she went" use that distance. Its marks there are diamonds in the color of the legs that she had.
   A pupil's key explains them only if she has one.
 - What she says aloud is about the wall, and never about going too far or short.
+
+## Sports day
+
+The opening card offers the ordinary test, which is the default, or sports day. That has the same
+three rounds, swaps, learning and grades, on a numbered course with hurdles and banners.
+
+- **Choosing.** Type a course number from 1 to 999, or press "Surprise me" to have one filled in.
+  Spaces around it and zeros before it are ignored. Any other entry is refused with a sentence, and
+  starts no game. The gym shows the course as soon as it's chosen, and the coach and the report card
+  show its number. A reload, "Start over" and "Play again" all keep it.
+- **Courses.** A number always gives the same three layouts. Each has the usual start and finish,
+  three hoops, and two to four obstacles, with at least one hurdle and one banner. The third has two
+  purple mats. Pieces never overlap or reach a wall. Course 1's first round has the ordinary test's
+  pieces, with hurdles at 380 and 1750 cm, and banners at 675 and 2090.
+- **Every course is fair.** Each crossing can be finished with every star and no fall, even if your
+  pointing is 10 cm off, and no landing leaves her stranded.
+- **An obstacle** spans the gym at one distance along it. None crosses anywhere that she can stand,
+  so runs never meet one.
+- **Her flight.** If a jump would have gone L whole centimeters with nothing in its way, then a
+  share t of the way along, her feet are L × t × (1 − t) cm up. She meets each obstacle whose line
+  that flight reaches, in order, going either way.
+- **She clears a hurdle** if her feet are at least 60 cm up, and **passes under a banner** if her
+  head is at most 2.40 m up. The tiny body is 1.40 m tall and the lanky one 2.00 m, whoever is in it.
+
+The first obstacle that she fails stops her, even if a wall would have too. She comes down where her
+line crosses it, rounded toward her take-off and kept inside the gym.
+
+- It's one jump and one fall, and teaches her as much as any other. It wins no star, swaps nobody
+  and ends no crossing.
+- Its Result is "Hit the hurdle" or "Hit the banner". The coach and the captions add how far too low
+  or high she was, rounded up to a centimeter.
+- The table and the plots treat it as they do a wall. Her key names only the things that she has
+  hit, and what she says aloud is about the obstacle.
+- "Show where she'll land" marks the hit beforehand.
 
 ## The rules, and what's proved
 
