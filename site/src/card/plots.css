@@ -1,5 +1,7 @@
 svg { display: block; width: 100%; overflow: visible; }
 text { fill: #675e70; font-size: 11px; text-anchor: middle; }
+small { margin-bottom: -0.3rem; color: #675e70; font-size: 0.8rem; }
+.distances, .errors { max-width: 300px; }
 
 .grid { stroke: #e9e2d2; }
 .ideal { stroke: #675e70; stroke-dasharray: 4 3; }
@@ -13,7 +15,6 @@ circle.mark { fill-opacity: 0.8; }
 .plan { border-radius: 8px; background: #eee0c3; }
 .plan rect { fill: #d9d5d8; }
 .plan .floor { fill: #f8eed9; }
-.plan text { font-size: 68px; text-anchor: start; }
 
 .landing { stroke: var(--mind); stroke-width: 8; }
 .intended { fill: #fff; }

@@ -123,6 +123,8 @@ pub view FloorPlan(round: Round, lines: [Line]) {
   live frame =
     frame_around(@in_round.flat_map(line => [line.entry.jump.intended, line.entry.jump.actual]))
 
+  // The title is outside the plan, so that it doesn't shrink with it.
+  <small>"{round.number}. {round.title}"</small>
   <svg
     class="plan"
     data-round={round.number}
@@ -132,7 +134,6 @@ pub view FloorPlan(round: Round, lines: [Line]) {
   >
     <rect class="floor" width={gym_length} height={gym_depth} rx="20"/>
     for i, piece in round.pieces() key i { <Outline piece={piece}/> }
-    <text x="50" y="90">"{round.number}. {round.title}"</text>
     for line in @in_round {
       (intended, actual) = (line.entry.jump.intended, line.entry.jump.actual)
       <g class="landing">

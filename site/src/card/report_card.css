@@ -32,7 +32,14 @@ h3 { color: var(--mind); font-size: 1.6rem; font-weight: 800; }
 
 section { display: grid; grid-template-columns: minmax(0, 1fr); gap: 0.8rem; }
 figure { display: grid; gap: 0.4rem; }
-.side-by-side { display: grid; grid-template-columns: 1fr 1fr; gap: 0.5rem; }
+
+/* A chart's labels are 10 px when it's 191 px wide, so one goes under the other before that. */
+.side-by-side {
+  display: grid;
+  grid-template-columns: repeat(auto-fit, minmax(192px, 1fr));
+  justify-items: center;
+  gap: 0.5rem;
+}
 
 .grade {
   display: grid;
