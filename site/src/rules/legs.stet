@@ -13,9 +13,10 @@ pub type Pull = Int where 0 <= it <= 200
 pub data Legs { strength: Strength, pull: Pull }
 
 // The goalkeeper's kicking leg is stronger than her other one, so her body pulls to one side.
-pub table Body | legs: Legs {
-  tiny         | Legs { strength: 320, pull: 0 }
-  lanky        | Legs { strength: 500, pull: 200 }
+// `height` is in centimeters.
+pub table Body | height: Int | legs: Legs {
+  tiny         | 140         | Legs { strength: 320, pull: 0 }
+  lanky        | 200         | Legs { strength: 500, pull: 200 }
 }
 
 // A landing closes one part in this many of the gap between a habit and the legs.

@@ -1,5 +1,6 @@
 // The two pupils: who is in which body, what each has learned, and every jump that they've made.
 import ./legs { Body, Legs, learn, misjudge }
+import ./obstacle { Hit, Obstacle, first_hit, is_first_hit }
 import ./spot { Spot, gym_depth, gym_length }
 
 pub table Pupil | title: Str | own_body: Body {
@@ -7,8 +8,8 @@ pub table Pupil | title: Str | own_body: Body {
   greta         | "Greta"    | :lanky
 }
 
-// `intended` is where the pupil meant to land, `unhindered` is where she would have with no walls,
-// and `actual` is where she did.
+// `intended` is where the pupil meant to land, `unhindered` is where she would have with nothing in
+// her way, and `actual` is where she did. `hit` is the obstacle that stopped her.
 pub data Jump {
   pupil: Pupil,
   body: Body,
@@ -16,20 +17,23 @@ pub data Jump {
   intended: Spot,
   unhindered: Spot,
   actual: Spot,
+  hit: Hit? = none,
 }
 
 pub fn Jump.intended_length(self) -> Int { @takeoff.way_to(@intended).length() }
 
 pub fn Jump.actual_length(self) -> Int { @takeoff.way_to(@actual).length() }
 
-// How far she would have gone with no wall, which is what shows how she misjudged.
+// How far she would have gone with nothing in her way, which is what shows how she misjudged.
 pub fn Jump.unhindered_length(self) -> Int {
-  claim if not @hits_wall() { result == @actual_length() }
+  claim if not @is_stopped() { result == @actual_length() }
 
   @takeoff.way_to(@unhindered).length()
 }
 
-pub fn Jump.hits_wall(self) -> Bool { @actual != @unhindered }
+pub fn Jump.hits_wall(self) -> Bool { @hit is none and @actual != @unhindered }
+
+pub fn Jump.is_stopped(self) -> Bool { @hit is not none or @hits_wall() }
 
 pub fn Jump.miss(self) -> Int { @intended.way_to(@actual).length() }
 
@@ -87,7 +91,13 @@ pub fn Pair.swap(edit self) {
 }
 
 // The jump that this body would make. She never tries for more than she believes she can reach.
-pub fn Pair.foresee(self, body: Body, takeoff: Spot, pointed: Spot) -> Jump {
+pub fn Pair.foresee(
+  self,
+  body: Body,
+  takeoff: Spot,
+  pointed: Spot,
+  obstacles: [Obstacle] = [],
+) -> Jump {
   claim result.body == body and result.pupil == @pupil_in(body) and result.takeoff == takeoff
 
   // She means to land where the player points, or as far toward it as her own habit allows.
@@ -98,22 +108,38 @@ pub fn Pair.foresee(self, body: Body, takeoff: Spot, pointed: Spot) -> Jump {
   // The habit is the mind's and the strength is the body's, however often they've swapped.
   claim result.unhindered
     == takeoff.plus(misjudge(takeoff.way_to(result.intended), @habit_of(result.pupil), body.legs))
-  claim result.actual == result.unhindered.kept_in_gym()
 
-  // She hits a wall if she would have come down beyond any side, but not if exactly on one.
+  // The first obstacle that she fails stops her, which depends only on her flight and her body.
   spec end = result.unhindered
-  claim result.hits_wall() == (end.x < 0 or end.x > gym_length or end.y < 0 or end.y > gym_depth)
+  claim is_first_hit(result.hit, obstacles, body, takeoff, end)
+  claim if result.hit is some(hit) {
+    result.actual == hit.obstacle.crossing(takeoff, end).kept_in_gym()
+  } else {
+    result.actual == end.kept_in_gym()
+  }
+
+  // Otherwise she hits a wall if she would have come down beyond any side, but not exactly on one.
+  claim result.hits_wall()
+    == (result.hit is none and (end.x < 0 or end.x > gym_length or end.y < 0 or end.y > gym_depth))
 
   pupil = @pupil_in(body)
   habit = @habit_of(pupil)
   way = takeoff.way_to(pointed).limited_to(habit.strength)
   unhindered = takeoff.plus(misjudge(way, habit, body.legs))
-  actual = unhindered.kept_in_gym()
-  Jump { pupil, body, takeoff, intended: takeoff.plus(way), unhindered, actual }
+  hit = first_hit(obstacles, body, takeoff, unhindered)
+  stop = if hit is some(found) { found.obstacle.crossing(takeoff, unhindered) } else { unhindered }
+  actual = stop.kept_in_gym()
+  Jump { pupil, body, takeoff, intended: takeoff.plus(way), unhindered, actual, hit }
 }
 
-pub fn Pair.jump(edit self, body: Body, takeoff: Spot, pointed: Spot) -> Jump {
-  claim result == (old self).foresee(body, takeoff, pointed)
+pub fn Pair.jump(
+  edit self,
+  body: Body,
+  takeoff: Spot,
+  pointed: Spot,
+  obstacles: [Obstacle] = [],
+) -> Jump {
+  claim result == (old self).foresee(body, takeoff, pointed, obstacles)
   claim @jumps == old @jumps + [result]
   claim @is_swapped == old @is_swapped
 
@@ -123,7 +149,7 @@ pub fn Pair.jump(edit self, body: Body, takeoff: Spot, pointed: Spot) -> Jump {
     other == result.pupil or @habit_of(other) == (old self).habit_of(other)
   }
 
-  jump = @foresee(body, takeoff, pointed)
+  jump = @foresee(body, takeoff, pointed, obstacles)
   match jump.pupil {
     :pip => @pips_habit = learn(@pips_habit, body.legs)
     :greta => @gretas_habit = learn(@gretas_habit, body.legs)
@@ -141,17 +167,27 @@ pub proof fn only_her_own_jumps_matter(
   body: Body,
   takeoff: Spot,
   pointed: Spot,
+  obstacles: [Obstacle],
 ) {
   require one.pupil_in(body) == another.pupil_in(body)
   require one.jumps.filter(jump => jump.pupil == one.pupil_in(body))
     == another.jumps.filter(jump => jump.pupil == one.pupil_in(body))
-  claim one.foresee(body, takeoff, pointed) == another.foresee(body, takeoff, pointed)
+  claim one.foresee(body, takeoff, pointed, obstacles)
+    == another.foresee(body, takeoff, pointed, obstacles)
 }
 
-// The plots compare these two lengths, which are the same wherever in the gym she makes the jump.
-pub proof fn walls_never_change_what_is_plotted(one: Jump, another: Jump, pair: Pair, way: Spot) {
-  require one == pair.foresee(one.body, one.takeoff, one.takeoff.plus(way))
-  require another == pair.foresee(one.body, another.takeoff, another.takeoff.plus(way))
+// The plots compare these two lengths, which are the same wherever in the gym she makes the jump,
+// and whatever is in her way.
+pub proof fn nothing_in_her_way_changes_what_is_plotted(
+  one: Jump,
+  another: Jump,
+  pair: Pair,
+  way: Spot,
+  these: [Obstacle],
+  those: [Obstacle],
+) {
+  require one == pair.foresee(one.body, one.takeoff, one.takeoff.plus(way), these)
+  require another == pair.foresee(one.body, another.takeoff, another.takeoff.plus(way), those)
   claim one.intended_length() == another.intended_length()
   claim one.unhindered_length() == another.unhindered_length()
 }

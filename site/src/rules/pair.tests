@@ -43,3 +43,13 @@ test "she doesn't try for more because the other pupil would" {
   // She now believes in 320 cm, and the other in 500.
   expect pair.foresee(:tiny, takeoff, Spot { x: 2000, y: 300 }).intended == Spot { x: 1320, y: 300 }
 }
+
+test "a jump that an obstacle stops teaches her as much as any other" {
+  var stopped = Pair(), free = Pair()
+  stopped.swap()
+  free.swap()
+  jump = stopped.jump(:lanky, takeoff, ahead, [Obstacle { kind: :hurdle, x: 1050 }])
+  expect jump.actual == Spot { x: 1050, y: 291 } and jump.is_stopped() and not jump.hits_wall()
+  expect jump.unhindered == free.jump(:lanky, takeoff, ahead).actual
+  expect stopped.habit_of(:pip) == free.habit_of(:pip)
+}
