@@ -1,5 +1,5 @@
 import test_tabs { BrowserTab, css, open_tab }
-import ./rules/course { Round }
+import ./rules/course { Round, ordinary_test }
 import ./rules/exam { Exam }
 import ./rules/players { play_clumsily }
 import ./steps { attributes, begin, cross, gym, resume, settle }
@@ -29,7 +29,7 @@ test "every piece has the place and size that the rules give it, in the gym and 
   set_time_limit(120s)
   round = each(Round.borrowed, Round.returned, Round.charged)
   var from_above = List<List<Int>>(), foreshortened = List<List<Int>>()
-  for piece in round.pieces() {
+  for piece in ordinary_test.layout(round).pieces {
     (width, depth) = (piece.kind.width, piece.kind.depth)
     (left, back) = (piece.center.x - width / 2, piece.center.y - depth / 2)
     from_above.push([left, back, width, depth])

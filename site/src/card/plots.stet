@@ -1,5 +1,5 @@
 // Three ways to plot one pupil's intended landings against her actual ones.
-import ../rules/course { Piece, Round }
+import ../rules/course { Layout, Piece, Round }
 import ../rules/pair { Jump }
 import ../rules/report { Line }
 import ../rules/spot { Spot, gym_depth, gym_length }
@@ -118,7 +118,7 @@ fn frame_around(spots: [Spot]) -> Frame {
 }
 
 // The gym from above, in centimeters.
-pub view FloorPlan(round: Round, lines: [Line]) {
+pub view FloorPlan(round: Round, layout: Layout, lines: [Line]) {
   live in_round = lines.filter(line => line.entry.round == round)
   live frame =
     frame_around(@in_round.flat_map(line => [line.entry.jump.intended, line.entry.jump.actual]))
@@ -133,7 +133,7 @@ pub view FloorPlan(round: Round, lines: [Line]) {
     aria-label="Her landings in round {round.number}"
   >
     <rect class="floor" width={gym_length} height={gym_depth} rx="20"/>
-    for i, piece in round.pieces() key i { <Outline piece={piece}/> }
+    for i, piece in layout.pieces key i { <Outline piece={piece}/> }
     for line in @in_round {
       (intended, actual) = (line.entry.jump.intended, line.entry.jump.actual)
       <g class="landing">

@@ -1,5 +1,5 @@
 import widgets/dialog
-import ../rules/course { Round }
+import ../rules/course { Course, Round }
 import ../rules/exam { Exam }
 import ../rules/pair { Pupil }
 import ../rules/report { Grade, Line }
@@ -33,7 +33,7 @@ pub view ReportCard(of: Exam, on.close) {
     </header>
     <div class="pupils">
       for pupil in Pupil.all {
-        <PupilReport pupil={pupil} lines={report.lines_of(of, pupil)}/>
+        <PupilReport pupil={pupil} course={of.course} lines={report.lines_of(of, pupil)}/>
       }
     </div>
     <section>
@@ -46,7 +46,7 @@ pub view ReportCard(of: Exam, on.close) {
   </dialog.Dialog>
 }
 
-view PupilReport(pupil: Pupil, lines: [Line]) {
+view PupilReport(pupil: Pupil, course: Course, lines: [Line]) {
   live tally = report.tally(lines)
 
   <section class={pupil.name}>
@@ -61,12 +61,12 @@ view PupilReport(pupil: Pupil, lines: [Line]) {
       <p class="remark">"Has yet to leave the ground."</p>
     } else {
       <p class="remark">{remark(pupil, @tally.grade())}</p>
-      <Plots lines={lines}/>
+      <Plots course={course} lines={lines}/>
     }
   </section>
 }
 
-view Plots(lines: [Line]) {
+view Plots(course: Course, lines: [Line]) {
   <figure>
     <figcaption>
       <b>"How far she went"</b>
@@ -86,7 +86,7 @@ view Plots(lines: [Line]) {
       <span>"✕ fell"</span>
     </figcaption>
     for round in Round.all {
-      if lines.any(line => line.entry.round == round) { <FloorPlan round={round} lines={lines}/> }
+      if lines.any(line => line.entry.round == round) { <FloorPlan round={round} layout={course.layout(round)} lines={lines}/> }
     }
   </figure>
 }

@@ -25,7 +25,7 @@ pub view Stage(on.report) {
       on.pointercancel={aim.cancel(event)}
     >
       <Scenery/>
-      for i, piece in game.exam.round.pieces() key i {
+      for i, piece in game.exam.layout().pieces key i {
         <Apparatus piece={piece} has_star={game.exam.has_star_on(piece)}/>
       }
       <PastJumps/>

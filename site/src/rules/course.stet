@@ -1,4 +1,5 @@
 // The apparatus that's laid out for each round of the test.
+import ./obstacle { Obstacle }
 import ./spot { Spot, gym_depth, gym_length }
 
 // `width` and `depth` are in centimeters.
@@ -36,6 +37,15 @@ spec fn Kind.covers(self, x: Int, y: Int, border: Int) -> Bool {
   (width, depth) = (@width + 2 * border, @depth + 2 * border)
   if @is_round { return 4 * (x * x + y * y) <= width * depth }
   2 * x <= width and 2 * y <= depth
+}
+
+fn Piece.is_clear_of_walls(self) -> Bool {
+  (across, deep) = (@kind.width / 2 + toehold, @kind.depth / 2 + toehold)
+  across < @center.x < gym_length - across and deep < @center.y < gym_depth - deep
+}
+
+fn Piece.is_clear_of(self, obstacle: Obstacle) -> Bool {
+  obstacle.distance_from(@center) > @kind.width / 2 + toehold
 }
 
 const strides = 40
@@ -76,25 +86,59 @@ pub const starting_spot = Spot { x: 270, y: 340 }
 pub const start_mat: Piece = piece(:start, 190, 300)
 pub const finish_mat: Piece = piece(:finish, 2270, 300)
 
-pub fn Round.pieces(self) -> List<Piece> {
-  match self {
-    :borrowed => borrowed_course
-    :returned => returned_course
-    :charged => charged_course
-  }
+// What's in the gym for one round.
+pub type Layout { pub readonly pieces: List<Piece>, pub readonly obstacles: List<Obstacle> }
+  claim is_sound(@pieces, @obstacles)
+
+// No piece reaches a wall, and no obstacle crosses anywhere that she can stand.
+fn is_sound(pieces: [Piece], obstacles: [Obstacle]) -> Bool {
+  pieces.has(start_mat)
+    and pieces.all(piece => piece.is_clear_of_walls())
+    and obstacles.all(obstacle => 0 < obstacle.x < gym_length)
+    and obstacles.all(obstacle => pieces.all(piece => piece.is_clear_of(obstacle)))
+}
+
+pub fn Layout.new(take pieces: List<Piece>, take obstacles: List<Obstacle>) -> Layout {
+  require is_sound(pieces, obstacles)
+
+  Layout { pieces, obstacles }
 }
 
 // This is none for the bare floor.
-pub fn Round.piece_at(self, spot: Spot) -> Piece? {
-  claim if result is some(found) { @pieces().has(found) and found.holds(spot) }
+pub fn Layout.piece_at(self, spot: Spot) -> Piece? {
+  claim if result is some(found) { @pieces.has(found) and found.holds(spot) }
   claim if result is none {
-    every piece in @pieces() { not piece.holds(spot) }
+    every piece in @pieces { not piece.holds(spot) }
   }
 
-  // No piece reaches a wall.
+  // No piece reaches a wall or an obstacle.
   claim if result is not none { 0 < spot.x < gym_length and 0 < spot.y < gym_depth }
+  claim if result is not none {
+    every obstacle in @obstacles { obstacle.x != spot.x }
+  }
 
-  @pieces().first_where(piece => piece.holds(spot))
+  @pieces.first_where(piece => piece.holds(spot))
+}
+
+pub const last_course = 999
+pub type CourseNumber = Int where 1 <= it <= last_course
+
+// A layout for each round. `number` is none for the ordinary test.
+pub data Course { number: CourseNumber?, borrowed: Layout, returned: Layout, charged: Layout }
+
+pub fn Course.layout(self, round: Round) -> read Layout {
+  match round {
+    :borrowed => @borrowed
+    :returned => @returned
+    :charged => @charged
+  }
+}
+
+pub const ordinary_test = Course {
+  number: none,
+  borrowed: Layout(borrowed_course, []),
+  returned: Layout(returned_course, []),
+  charged: Layout(charged_course, []),
 }
 
 fn piece(kind: Kind, x: Int, y: Int) -> Piece { Piece { kind, center: Spot { x, y } } }

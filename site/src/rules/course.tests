@@ -32,7 +32,7 @@ fn heading(angle: F64, length: Int) -> Spot {
 }
 
 test "no pieces overlap" (round: Round) {
-  pieces = round.pieces()
+  pieces = ordinary_test.layout(round).pieces
   for x in 0..spot.gym_length by 10 {
     for y in 0..spot.gym_depth by 10 {
       expect pieces.count(piece => piece.holds(Spot { x, y })) <= 1

@@ -1,5 +1,5 @@
 // The obstacle test. In each round the lanky body crosses the gym, and then the tiny one.
-import ./course { Kind, Piece, Round, start_mat, starting_spot }
+import ./course { Course, Kind, Layout, Piece, Round, ordinary_test, start_mat, starting_spot }
 import ./legs { Body }
 import ./pair { Jump, Pair, Pupil }
 import ./spot { Spot }
@@ -13,6 +13,7 @@ pub data Run { from: Spot, to: Spot, is_cut_short: Bool }
 pub type Move = run(Run) | leap(Entry)
 
 pub type Exam {
+  pub readonly course: Course,
   pub readonly pair: Pair = Pair(),
   pub readonly phase: Phase = :lining_up,
   pub readonly round: Round = :borrowed,
@@ -26,7 +27,7 @@ pub type Exam {
   claim @entries.map(entry => entry.jump) == @pair.jumps
   // The runner is never left standing on the floor, or on another round's apparatus.
   claim @footing.holds(@place)
-  claim @round.pieces().has(@footing)
+  claim @course.layout(@round).pieces.has(@footing)
   // Who is in which body follows from the swaps that were due, and from no others.
   claim @pair.is_swapped == (swaps_due(@phase, @round, @entries) % 2 == 1)
   // They spend all of the first round in each other's bodies, and all of the second in their own.
@@ -39,11 +40,13 @@ spec fn swaps_due(phase: Phase, round: Round, entries: [Entry]) -> Int {
   round.number + entries.count(entry => entry.surface is some(:charged))
 }
 
-pub fn Exam.new() -> Exam {
-  claim result.entries.is_empty() and result.crossings_begun() == 0
+pub fn Exam.new(take course: Course = ordinary_test) -> Exam {
+  claim result.course == course and result.entries.is_empty() and result.crossings_begun() == 0
 
-  Exam {}
+  Exam { course }
 }
+
+pub fn Exam.layout(self) -> read Layout { @course.layout(@round) }
 
 pub fn Exam.pupil(self) -> Pupil {
   claim @pair.body_of(result) == @runner
@@ -76,16 +79,17 @@ pub fn Exam.has_star_on(self, piece: Piece) -> Bool {
 // What pointing there would do. She runs to a spot on the piece that she's on, and jumps to any
 // other.
 pub fn Exam.foresee(self, pointed: Spot) -> Move {
-  spec aimed = @pair.foresee(@runner, @place, pointed)
+  spec aimed = @pair.foresee(@runner, @place, pointed, @layout().obstacles)
   claim (result is :run(_)) == @footing.holds(pointed)
 
-  // A run is misjudged just as a jump would be.
+  // A run is misjudged just as a jump would be, and no obstacle changes it.
+  spec heading = @pair.foresee(@runner, @place, pointed, []).actual
   claim if result is :run(run) {
-    run.from == @place and run.to == @footing.end_of_run(@place, @place.way_to(aimed.actual))
+    run.from == @place and run.to == @footing.end_of_run(@place, @place.way_to(heading))
   }
 
   // The coach goes by where she came down, and not by where she meant to.
-  spec landed_on = @round.piece_at(aimed.actual)
+  spec landed_on = @layout().piece_at(aimed.actual)
   claim if result is :leap(entry) {
     entry.jump == aimed
       and entry.round == @round
@@ -93,18 +97,19 @@ pub fn Exam.foresee(self, pointed: Spot) -> Move {
       and entry.has_star == (landed_on is some(hoop) and @has_star_on(hoop))
   }
 
-  // Hitting a wall is always a fall.
-  claim if result is :leap(entry) and entry.jump.hits_wall() {
+  // Hitting a wall or an obstacle is always a fall.
+  claim if result is :leap(entry) and entry.jump.is_stopped() {
     entry.surface is none and not entry.has_star
   }
 
-  jump = @pair.foresee(@runner, @place, pointed)
   if @footing.holds(pointed) {
-    to = @footing.end_of_run(@place, @place.way_to(jump.actual))
-    return :run(Run { from: @place, to, is_cut_short: to != jump.actual })
+    end = @pair.foresee(@runner, @place, pointed, []).actual
+    to = @footing.end_of_run(@place, @place.way_to(end))
+    return :run(Run { from: @place, to, is_cut_short: to != end })
   }
 
-  piece = @round.piece_at(jump.actual)
+  jump = @pair.foresee(@runner, @place, pointed, @layout().obstacles)
+  piece = @layout().piece_at(jump.actual)
   has_star = piece is some(found) and @has_star_on(found)
   :leap(Entry { jump, round: @round, surface: piece?.kind, has_star })
 }
@@ -118,15 +123,21 @@ pub fn Exam.point(edit self, pointed: Spot) -> Move? {
     @entries == old @entries and identical(@pair, old @pair)
   }
 
-  claim @round == old @round and @runner == old @runner
+  claim @course == old @course and @round == old @round and @runner == old @runner
   claim if result is none { identical(self, old self) }
   claim if result is some(:run(run)) { identical(self, Exam { ..old self, place: run.to }) }
 
   // She stays where she lands, unless she fell. Only the finish ends her crossing.
   claim if result is some(:leap(entry)) {
     @place == (if entry.surface is none { old @place } else { entry.jump.actual })
-      and @footing == (@round.piece_at(entry.jump.actual) else old @footing)
+      and @footing == (@layout().piece_at(entry.jump.actual) else old @footing)
       and @phase == (if entry.surface is some(:finish) { :across } else { :crossing })
+  }
+
+  // Nobody gets to the other side of an obstacle, except by a jump that clears it.
+  claim every obstacle in @layout().obstacles {
+    (old @place.x < obstacle.x) == (@place.x < obstacle.x)
+      or (result is some(:leap(_)) and obstacle.is_passed(@runner, old @place, @place, 0))
   }
 
   // The star that she wins is gone from its hoop, and the others stay as they were.
@@ -140,11 +151,11 @@ pub fn Exam.point(edit self, pointed: Spot) -> Move? {
   match move {
     :run(run) => @place = run.to
     :leap(entry) => {
-      spot = @pair.jump(@runner, @place, pointed).actual
+      spot = @pair.jump(@runner, @place, pointed, @course.layout(@round).obstacles).actual
       @entries.push(entry)
 
       // After a fall, she goes back to where she took off.
-      piece = @round.piece_at(spot) else return move
+      piece = @layout().piece_at(spot) else return move
       (@footing, @place) = (piece, spot)
       if entry.has_star { @emptied_hoops.push(piece) }
       if piece.kind == :charged { @pair.swap() }
@@ -157,7 +168,7 @@ pub fn Exam.point(edit self, pointed: Spot) -> Move? {
 
 // Calls the next runner to the start. Each round begins with a swap.
 pub fn Exam.call_next(edit self) {
-  claim @entries == old @entries
+  claim @course == old @course and @entries == old @entries
 
   // The six crossings come one after another, and none can be cut short, skipped or run again.
   spec is_due = old @phase != :crossing and (old self).crossings_begun() < 6

@@ -1,3 +1,4 @@
+import ./obstacle { Obstacle }
 import ./players { corrected, cross, next_point }
 
 const first_mat = Spot { x: 530, y: 330 }
@@ -108,4 +109,29 @@ test "jumping back to the start mat swaps nobody" {
   _ = exam.point(corrected(exam, starting_spot))
   expect exam.entries.map(entry => entry.surface) == [some(:mat), some(:start)]
   expect exam.pupil() == :pip
+}
+
+// Pip is about to cross the ordinary test's first round, with this obstacle added to it.
+fn facing(obstacle: Obstacle) -> Exam {
+  borrowed = Layout(ordinary_test.borrowed.pieces, [obstacle])
+  var exam = Exam(Course { ..ordinary_test, borrowed })
+  exam.call_next()
+  exam
+}
+
+test "a hit is a fall, even if she would have won a star, and the star stays in its hoop" {
+  var exam = facing(Obstacle { kind: :banner, x: 675 })
+  _ = exam.point(Spot { x: 431, y: 366 })
+  _ = exam.point(Spot { x: 696, y: 449 })
+  expect exam.entries[1].jump.actual == Spot { x: 675, y: 403 }
+  expect exam.entries[1].surface is none and not exam.entries[1].has_star
+  expect exam.place == Spot { x: 529, y: 330 }
+  expect exam.layout().pieces.count(piece => exam.has_star_on(piece)) == 3
+}
+
+test "a run that's headed through a hurdle ends where it would without one" {
+  var exam = facing(Obstacle { kind: :hurdle, x: 340 }), plain = begun()
+  pointed = Spot { x: 338, y: each(300, 352, 440) }
+  expect exam.point(pointed) == plain.point(pointed)
+  expect exam.entries.is_empty() and exam.place != starting_spot
 }

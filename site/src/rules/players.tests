@@ -18,7 +18,7 @@ pub fn corrected(exam: Exam, goal: Spot) -> Spot {
 
 // Where to point next, so as to visit every piece in turn.
 pub fn next_point(exam: Exam) -> Spot {
-  pieces = exam.round.pieces()
+  pieces = exam.layout().pieces
   goal = pieces[(pieces.find(exam.footing) else panic("she's off the course")) + 1]
   pointed = corrected(exam, goal.center)
   if exam.foresee(pointed) is :leap(entry) and is_well_inside(goal, entry.jump.actual) {
