@@ -1,0 +1,161 @@
+// Every course can be crossed by a player whose pointing is 10 cm off. Its design says where to
+// take off and land, but only the game's own rules judge whether that works.
+import random { Rng }
+import ./course { CourseNumber, Layout, Piece, Round }
+import ./exam { Exam }
+import ./legs { Body }
+import ./pair { Pair }
+import ./sports_day { Hop, course_for, design }
+import ./spot { Spot }
+
+// The ways to be 10 cm off, and the way not to be.
+const slips: List<Spot> = [Spot {}] + [(10, 0), (8, 6), (6, 8)].flat_map(((x, y)) => [
+  Spot { x, y },
+  Spot { x: -y, y: x },
+  Spot { x: -x, y: -y },
+  Spot { x: y, y: -x },
+])
+
+// Where to point so that she comes down on `goal`, which undoes her stretch and her veer.
+fn aim_for(pair: Pair, body: Body, place: Spot, goal: Spot) -> Spot {
+  (habit, way) = (pair.habit_of(pair.pupil_in(body)), place.way_to(goal))
+  veer = F64(body.legs.pull - habit.pull) / 1000.0
+  scale = F64(habit.strength) / F64(body.legs.strength) / (1.0 + veer * veer)
+  (x, y) = ((F64(way.x) - veer * F64(way.y)) * scale, (F64(way.y) + veer * F64(way.x)) * scale)
+  place.plus(Spot { x: x.round().to_int_clamped(), y: y.round().to_int_clamped() })
+}
+
+// Even the narrowest window shows this much of the gym around her.
+fn is_in_view(place: Spot, spot: Spot) -> Bool {
+  -222 <= spot.x - place.x <= 518 and -441 <= spot.y <= 625
+}
+
+fn is_at_takeoff(place: Spot, hop: Hop) -> Bool { place.way_to(hop.takeoff).length() <= 18 }
+
+// She jumps if she's near enough to the take-off, and otherwise runs toward it.
+fn point_for(hop: Hop, pair: Pair, body: Body, footing: Piece, place: Spot) -> Spot {
+  if is_at_takeoff(place, hop) { return aim_for(pair, body, place, hop.landing) }
+  var pointed = aim_for(pair, body, place, hop.takeoff)
+  while not slips.all(
+    slip => footing.holds(pointed.plus(slip)) and is_in_view(place, pointed.plus(slip))
+  ) {
+    pointed = footing.center.plus(footing.center.way_to(pointed).scaled(49, 50))
+  }
+
+  pointed
+}
+
+fn hop_from(footing: Piece, route: [Hop]) -> Hop {
+  route.first_where(hop => footing.holds(hop.takeoff)) else panic("there's no way on from here")
+}
+
+// Where to point next, so as to visit every piece of a sports day's round.
+pub fn next_point(exam: Exam) -> Spot {
+  route = design(exam.course.number else panic("it's not sports day"), exam.round).route
+  point_for(hop_from(exam.footing, route), exam.pair, exam.runner, exam.footing, exam.place)
+}
+
+// Each point is 10 cm off, in a direction that the dice choose.
+fn cross_shakily(edit exam: Exam, edit dice: Rng) {
+  route = design(exam.course.number else panic("it's not sports day"), exam.round).route
+  for _ in 0..80 {
+    if exam.phase == :across { return }
+    hop = hop_from(exam.footing, route)
+    pointed = point_for(hop, exam.pair, exam.runner, exam.footing, exam.place)
+    move = exam.point(pointed.plus(slips[1 + dice.below(slips.size - 1)]))
+    expect move is not some(:leap(entry)) or entry.surface is not none
+  }
+
+  panic("she's stuck on the {exam.footing.kind.noun} at {exam.place.x}")
+}
+
+test "on every course, a shaky player wins every star without a fall" {
+  set_time_limit(120s)
+  for number in 1..=999 {
+    var exam = Exam(course_for(number)), dice = random.new(number)
+    while not exam.is_over() {
+      exam.call_next()
+      cross_shakily(edit exam, edit dice)
+    }
+
+    expect (number, exam.entries.count(entry => entry.has_star)) == (number, 18)
+    expect exam.entries.all(entry => entry.surface is not none)
+  }
+}
+
+test "wild pointing never leaves her unable to finish" (number: CourseNumber, seed: Int) {
+  var exam = Exam(course_for(number)), dice = random.new(seed)
+  while not exam.is_over() {
+    exam.call_next()
+    for _ in 0..dice.below(60) {
+      _ = exam.point(exam.place.plus(Spot { x: dice.below(701) - 300, y: dice.below(501) - 250 }))
+    }
+
+    cross_shakily(edit exam, edit dice)
+  }
+}
+
+// The pupils have swapped, and each has made this many jumps since. 25 is enough to learn it all.
+fn after_practice(jumps: Int) -> Pair {
+  var pair = Pair()
+  pair.swap()
+  for _ in 0..jumps {
+    for body in Body.all { _ = pair.jump(body, Spot {}, Spot { x: 100 }) }
+  }
+
+  pair
+}
+
+// Wherever she has got to near the take-off, and whichever way the pointer slips, she lands safely.
+fn is_safe_jump(hop: Hop, layout: Layout, pair: Pair, body: Body) -> Bool {
+  footing = layout.piece_at(hop.takeoff) else return false
+  goal = layout.piece_at(hop.landing) else return false
+  slips.all(off => {
+    place = hop.takeoff.plus(off.scaled(18, 10))
+    aimed = aim_for(pair, body, place, hop.landing)
+    slips.all(slip => {
+      pointed = aimed.plus(slip)
+      is_in_view(place, pointed)
+        and not footing.holds(pointed)
+        and goal.holds(pair.foresee(body, place, pointed, layout.obstacles).actual)
+    })
+  })
+}
+
+// From the rim of her piece, she gets near the take-off even if every slip is the worst one.
+fn can_run_up(hop: Hop, footing: Piece, pair: Pair, body: Body, outward: Spot) -> Bool {
+  var place = footing.end_of_run(footing.center, outward)
+  for _ in 0..8 {
+    if is_at_takeoff(place, hop) { return true }
+    (from, aimed) = (place, point_for(hop, pair, body, footing, place))
+    ends = slips.map(slip => {
+      footing.end_of_run(from, from.way_to(pair.foresee(body, from, aimed.plus(slip)).actual))
+    })
+
+    place = ends.max_by(end => end.way_to(hop.takeoff).length()) else panic("there are no slips")
+  }
+
+  false
+}
+
+test "every piece of every course has a safe way on, however well she knows her legs" {
+  set_time_limit(120s)
+  (pair, body) = (after_practice(each(0, 3, 25)), each(Body.tiny, Body.lanky))
+  round = each(Round.borrowed, Round.returned, Round.charged)
+  var unfair = List<(Int, Piece)>()
+  for number in 1..=999 {
+    made = design(number, round)
+    layout = Layout(made.pieces, made.obstacles)
+    for at, piece in made.pieces {
+      if piece.kind == :finish { continue }
+      hop = hop_from(piece, made.route)
+      outward = slips[1 + (number + at) % (slips.size - 1)].scaled(24, 1)
+      if not (can_run_up(hop, piece, pair, body, outward)
+          and is_safe_jump(hop, layout, pair, body)) {
+        unfair.push((number, piece))
+      }
+    }
+  }
+
+  expect unfair == []
+}
