@@ -8,6 +8,8 @@
   --font-heading: ui-rounded, "Arial Rounded MT Bold", "Trebuchet MS", var(--font-sans);
   --ink: #2d2438;
   --paper: #fffdf6;
+  --hurdle: #c2410c;
+  --banner: #2349b8;
 }
 
 html, body { background: light-dark(#fbf5e8, #1d1a24); }

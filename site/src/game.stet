@@ -1,6 +1,7 @@
 // The test that's under way, and the act that's being shown.
 import storage
 import ./gym/acts { Act }
+import ./rules/choice as choices { Choice, choice_of }
 import ./rules/exam as rules { Exam }
 import ./rules/history { History }
 import ./rules/spot { Spot }
@@ -10,6 +11,7 @@ import ./sound
 live saved = storage.slot("history", History {}, area: :tab, on.outside_change: show_saved())
 
 pub var exam = @saved.value.replay()
+pub var choice = choice_of(@saved.value.course)
 pub var act = Act.resting
 pub var progress = 0.0
 
@@ -45,10 +47,18 @@ action make_move(spot: Spot) {
   await perform(acts.following(move))
 }
 
+// The course is saved as soon as it's chosen, and the gym behind the opening card shows it.
+pub fn choose(take next: Choice) {
+  if catch_up() or @exam.phase != :lining_up { return }
+  number = next.number()
+  @saved.change(it => it.course = number)
+  (@exam, @choice) = (@saved.value.replay(), next)
+}
+
 pub action call_next() {
   skip if running
 
-  if catch_up() { return }
+  if catch_up() or @choice.is_refused() { return }
   @saved.change(it => it.turns.push(:called_next))
   was_swapped = @exam.pair.is_swapped
   @exam.call_next()
@@ -58,7 +68,7 @@ pub action call_next() {
 }
 
 pub fn start_over() {
-  @saved.set(History {})
+  @saved.set(History { course: @exam.course.number })
   show_saved()
 }
 
@@ -66,6 +76,7 @@ fn show_saved() {
   make_move.stop()
   call_next.stop()
   (@exam, @act) = (@saved.value.replay(), :resting)
+  @choice = choice_of(@saved.value.course)
 }
 
 fn perform(script: List<Act>) {

@@ -18,6 +18,17 @@ pub fn begin() -> BrowserTab {
   tab
 }
 
+// The same, on a sports day.
+pub fn begin_course(typed: Str) -> BrowserTab {
+  tab = open_tab("/")
+  tab.set_frame_rate(4)
+  tab.click("Sports day")
+  tab.type("Course number", typed)
+  tab.click("Swap bodies")
+  settle()
+  tab
+}
+
 // Opens the page in a tab that has this game saved.
 pub fn resume(saved: History) -> BrowserTab {
   tab = open_blank_tab()

@@ -24,7 +24,14 @@ pub view ReportCard(of: Exam, on.close) {
   <dialog.Dialog class="report light" aria-labelledby="report-title" on.close={on.close()}>
     <header class="masthead">
       <div>
-        <small>"Physical education · obstacle test"</small>
+        <small>
+          "Physical education · "
+          if of.course.number is some(number) {
+            "sports day, course {number}"
+          } else {
+            "obstacle test"
+          }
+        </small>
         <h2 id="report-title">
           if of.is_over() { "Report card" } else { "Report card, so far" }
         </h2>
@@ -86,7 +93,9 @@ view Plots(course: Course, lines: [Line]) {
       <span>"✕ fell"</span>
     </figcaption>
     for round in Round.all {
-      if lines.any(line => line.entry.round == round) { <FloorPlan round={round} layout={course.layout(round)} lines={lines}/> }
+      if lines.any(line => line.entry.round == round) {
+        <FloorPlan round={round} layout={course.layout(round)} lines={lines}/>
+      }
     }
   </figure>
 }

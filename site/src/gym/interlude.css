@@ -15,16 +15,21 @@ button { padding: 0.7rem 1.4rem; font-size: 1.05rem; }
 /* Where there's room, the card lies over the part of the gym that the pupils aren't in. */
 @media (min-width: 44rem) and (min-aspect-ratio: 6/5) {
   .interlude {
-    position: absolute;
-    top: 50%;
-    left: 6%;
+    position: relative;
+    grid-area: 1 / 1;
+    align-self: center;
     width: min(29rem, 47%);
-    translate: 0 -50%;
+    margin: 0.25rem 0 0.25rem 6%;
     border-radius: 16px;
     box-shadow: 0 10px 40px #2d243855;
   }
 
-  .opening { left: 38%; width: min(29rem, 58%); }
+  .opening { margin-left: 38%; width: min(29rem, 58%); }
+
+  /* Sports day has more to say, so in a small window its card covers the pupils too. */
+  @media (max-width: 64rem) or (max-height: 44rem) {
+    .sports-day { margin-inline: auto; width: min(44rem, 96%); }
+  }
 }
 
 @media (max-height: 32rem) {

@@ -3,6 +3,7 @@ import ../game
 import ../rules/course { Round }
 import ../rules/legs { Body }
 import ../toolbar
+import ./chooser { Chooser }
 
 data Caption { title: Text, story: Text, button: Text }
 
@@ -53,6 +54,7 @@ fn caption_after(round: Round, runner: Body) -> Caption {
 }
 
 pub view Interlude(on.report) {
+  var has_tried = false
   live is_opening = game.exam.phase == :lining_up
   live caption = if @is_opening {
     opening
@@ -60,21 +62,24 @@ pub view Interlude(on.report) {
     caption_after(game.exam.round, game.exam.runner)
   }
 
-  <section class="interlude light" class.opening={@is_opening}>
+  fn go_on() {
+    @has_tried = true
+    if game.choice.is_refused() { Window.focus("course-number") }
+    if game.exam.is_over() { on.report() } else { game.call_next() }
+  }
+
+  <form class="interlude light" class.opening={@is_opening} class.sports-day={@is_opening and game.choice.is_sports_day} on.submit={go_on()}>
     <h2>{@caption.title}</h2>
     <p id="story">{@caption.story}</p>
+    if @is_opening { <Chooser has_tried={@has_tried}/> }
+    if game.exam.is_over() and game.exam.course.number is none {
+      <p>"For real obstacles, play again and choose sports day."</p>
+    }
     <div class="row">
-      <button
-        class="primary"
-        autofocus
-        aria-describedby="story"
-        on.click={if game.exam.is_over() { on.report() } else { game.call_next() }}
-      >
-        {@caption.button}
-      </button>
+      <button class="primary" autofocus aria-describedby="story">{@caption.button}</button>
       if game.exam.is_over() {
-        <button on.click={toolbar.start_over()}>"Play again"</button>
+        <button type="button" on.click={toolbar.start_over()}>"Play again"</button>
       }
     </div>
-  </section>
+  </form>
 }

@@ -41,7 +41,10 @@ view Coach() {
 
   <section class="coach" aria-label="The coach">
     <header>
-      <h2>"Round {@round.number} of {Round.all.size}: {@round.title}"</h2>
+      <h2>
+        if game.exam.course.number is some(number) { "Course {number} · " }
+        "Round {@round.number} of {Round.all.size}: {@round.title}"
+      </h2>
       <span>{words.score(@tally)}</span>
     </header>
     <div role="status">

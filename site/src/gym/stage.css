@@ -1,12 +1,13 @@
 .stage {
-  position: relative;
+  display: grid;
+  grid-template-columns: minmax(0, 1fr);
   overflow: hidden;
   border-radius: 18px;
   box-shadow: 0 2px 14px #3a24102e;
 }
 
 svg {
-  display: block;
+  grid-area: 1 / 1;
   width: 100%;
   cursor: crosshair;
   touch-action: none;

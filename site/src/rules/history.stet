@@ -1,21 +1,24 @@
 // A test is saved as what the player did. Playing that back through the rules means that no saved
 // text, however it was changed, can give a pupil a habit that she didn't earn.
 import json { Json }
+import ./course { Course, CourseNumber }
 import ./exam { Exam }
+import ./sports_day { course_for }
 import ./spot { Spot }
 
 pub type Turn = called_next | pointed(x: i16, y: i16)
 pub Turn is Json
 
-pub data History { turns: List<Turn> = [] }
+// `course` is none for the ordinary test.
+pub data History { turns: List<Turn> = [], course: CourseNumber? = none }
 pub History is Json
 
 pub fn History.replay(self) -> Exam {
-  claim identical(result, played(@turns))
+  claim identical(result, played(course_for(@course), @turns))
 
-  var replayed = Exam()
+  var replayed = Exam(course_for(@course))
   for at, turn in @turns {
-    invariant identical(replayed, played(@turns[..at]))
+    invariant identical(replayed, played(course_for(@course), @turns[..at]))
 
     match turn {
       :called_next => replayed.call_next()
@@ -27,9 +30,9 @@ pub fn History.replay(self) -> Exam {
 }
 
 // The test as it stands when every one of these turns has been taken, once each and in order.
-spec fn played(turns: [Turn]) -> Exam {
-  latest = turns.last() else return Exam()
-  after_turn(played(turns[..turns.size - 1]), latest)
+spec fn played(chosen: Course, turns: [Turn]) -> Exam {
+  latest = turns.last() else return Exam(chosen)
+  after_turn(played(chosen, turns[..turns.size - 1]), latest)
 }
 
 // This is only for `played`, since a spec function can't make these calls itself.

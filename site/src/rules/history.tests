@@ -21,3 +21,13 @@ test "games that run into walls keep their landings, habits, stars, falls and gr
     "2547256737 336 17 9 24 D, 1853792150 348 32 9 24 D",
   ]
 }
+
+test "a game that was saved before there were courses is the ordinary test" {
+  saved = json.decode<History>(`{"turns":["called_next",{"pointed":[400,366]}]}`)
+  expect saved.course is none and saved.replay().place == Spot { x: 481, y: 340 }
+}
+
+test "a sports day plays back on its own course" {
+  game = play_wildly(0, number: each(1, 500, 999))
+  expect json.decode<History>(json.encode(game.history)).replay() == game.exam
+}

@@ -1,8 +1,10 @@
 // A practiced player, a clumsy one and a wild one, for tests that have to get across the gym.
 import random
-import ./course { Piece }
+import ./course { CourseNumber, Piece }
 import ./exam { Exam }
+import ./fairness
 import ./history { History }
+import ./sports_day { course_for }
 import ./spot { Spot }
 
 // Where to point so that she lands on `goal`. It's found by trial, as a person would find it.
@@ -18,6 +20,7 @@ pub fn corrected(exam: Exam, goal: Spot) -> Spot {
 
 // Where to point next, so as to visit every piece in turn.
 pub fn next_point(exam: Exam) -> Spot {
+  if exam.course.number is not none { return fairness.next_point(exam) }
   pieces = exam.layout().pieces
   goal = pieces[(pieces.find(exam.footing) else panic("she's off the course")) + 1]
   pointed = corrected(exam, goal.center)
@@ -84,13 +87,18 @@ pub fn play_clumsily(crossings: Int) -> Playthrough {
 }
 
 // A whole game in which every other point is at random, even into the walls.
-pub fn play_wildly(seed: Int) -> Playthrough {
-  var game = Playthrough {}, dice = random.new(seed)
+pub fn play_wildly(seed: Int, number: CourseNumber? = none) -> Playthrough {
+  var game = Playthrough { history: History { course: number }, exam: Exam(course_for(number)) }
+  var dice = random.new(seed)
   while not game.exam.is_over() {
     if game.exam.phase != :crossing { game.call_next() }
     way = Spot { x: dice.below(1001) - 500, y: dice.below(1001) - 500 }
     game.point(game.exam.place.plus(way))
-    if game.exam.phase == :crossing { game.point(next_point(game.exam)) }
+
+    // On sports day, she needs a run-up before most jumps.
+    for _ in 0..(if number is none { 1 } else { 3 }) {
+      if game.exam.phase == :crossing { game.point(next_point(game.exam)) }
+    }
   }
 
   game

@@ -12,6 +12,9 @@ import ./spot { Spot }
 
 // The course with this number, or the ordinary test if there's none.
 pub fn course_for(chosen: CourseNumber?) -> Course {
+  claim result.number == chosen
+  claim if chosen is none { result == ordinary_test }
+
   number = chosen else return ordinary_test
   Course {
     number,

@@ -1,0 +1,53 @@
+// The part of the opening card where the player picks the ordinary test or a sports day.
+import ../game
+import ../rules/choice { Choice, choice_of }
+import ../rules/course { last_course }
+
+// `has_tried` is true once the player has tried to begin. Until then, a blank isn't a mistake.
+pub view Chooser(has_tried: Bool) {
+  live is_wrong = game.choice.is_refused() and (has_tried or not game.choice.typed.is_empty())
+
+  <div class="row" role="radiogroup" aria-label="What to play">
+    <Option label="Ordinary test" is_sports_day={false}/>
+    <Option label="Sports day" is_sports_day={true}/>
+  </div>
+  if game.choice.is_sports_day {
+    <p id="obstacles">
+      "Clear a " <b class="hurdle">"hurdle"</b> " in the middle of a long jump. In the lanky body, "
+      "take off or land close to a " <b class="banner">"banner"</b> ", or she’ll hit her head."
+    </p>
+    <div class="row">
+      <label class="numbered">
+        "Course number"
+        <input
+          id="course-number"
+          inputmode="numeric"
+          autocomplete="off"
+          placeholder="1–{last_course}"
+          aria-invalid={@is_wrong}
+          aria-describedby="obstacles"
+          value={game.choice.typed}
+          on.input={game.choose(Choice { is_sports_day: true, typed: value })}
+        />
+      </label>
+      <button type="button" on.click={game.choose(choice_of(1 + Random.below(last_course)))}>
+        "Surprise me"
+      </button>
+    </div>
+    if @is_wrong {
+      <p role="alert">"Type a whole number from 1 to {last_course}."</p>
+    }
+  }
+}
+
+view Option(label: Str, is_sports_day: Bool) {
+  <label>
+    <input
+      type="radio"
+      name="event"
+      checked={game.choice.is_sports_day == is_sports_day}
+      on.change={game.choose(Choice { ..game.choice, is_sports_day })}
+    />
+    {label}
+  </label>
+}
