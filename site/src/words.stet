@@ -1,7 +1,8 @@
 // How measurements and events are put to the player.
 import ./rules/exam { Entry }
 import ./rules/legs { Body, Legs }
-import ./rules/pair { Pupil }
+import ./rules/obstacle { Barrier, Hit }
+import ./rules/pair { Jump, Pupil }
 import ./rules/report { Tally }
 
 // Errors below these are too small to be worth correcting for.
@@ -42,7 +43,10 @@ pub fn advice(habit: Legs, legs: Legs) -> Text {
 
 pub fn outcome(entry: Entry) -> Text {
   claim (result == "Hit the wall") == entry.jump.hits_wall()
+  claim (result == "Hit the hurdle") == entry.jump.hits(:hurdle)
+  claim (result == "Hit the banner") == entry.jump.hits(:banner)
 
+  if entry.jump.hit is some(hit) { return "Hit the {hit.obstacle.kind.name}" }
   if entry.jump.hits_wall() { return "Hit the wall" }
   kind = entry.surface else return "Fell on the floor"
   if entry.has_star { "Won a star" } else { "Landed on the {kind.noun}" }
@@ -50,9 +54,23 @@ pub fn outcome(entry: Entry) -> Text {
 
 pub fn commentary(entry: Entry) -> Text {
   jump = entry.jump
-  verb = if jump.hits_wall() { "would have gone" } else { "went" }
+  verb = if jump.is_stopped() { "would have gone" } else { "went" }
+  detail = if jump.hit is some(hit) { ", {shortfall(hit)}" } else { "" }
   "{jump.pupil.title} meant {meters(jump.intended_length())} and {verb} "
-    + "{meters(jump.unhindered_length())}. {outcome(entry)}."
+    + "{meters(jump.unhindered_length())}. {outcome(entry)}{detail}."
+}
+
+pub fn shortfall(hit: Hit) -> Text {
+  "{hit.by} cm too {if hit.obstacle.kind == :hurdle { "low" } else { "high" }}"
+}
+
+// All that has stopped these jumps, as in "the hurdle or the wall". It's none if nothing has.
+pub fn things_hit(jumps: [Jump]) -> Text? {
+  var things =
+    Barrier.all.filter(kind => jumps.any(jump => jump.hits(kind))).map(kind => "the {kind.name}")
+  if jumps.any(jump => jump.hits_wall()) { things.push("the wall") }
+  last = try things.pop()
+  if things.is_empty() { last } else { "{things.join(", ")} or {last}" }
 }
 
 pub fn score(tally: Tally) -> Text {

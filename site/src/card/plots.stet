@@ -13,7 +13,7 @@ fn percent_over(jump: Jump) -> Int {
 
 fn caption(line: Line) -> Text { "Jump {line.number}: {words.commentary(line.entry)}" }
 
-// This is pinned on the mark of a jump that hit the wall.
+// This is pinned on the mark of a jump that hit the wall, or an obstacle.
 view WallSign(line: Line, x: F64, y: F64) {
   <path class="wall" class.borrowed={is_borrowed(line.entry.jump)} d="M{x} {y}m0-5l5 5l-5 5l-5-5z">
     <title>{caption(line)}</title>
@@ -49,7 +49,7 @@ pub view Distances(lines: [Line]) {
       <circle class="mark" class.borrowed={is_borrowed(jump)} cx={x} cy={y} r="3.2">
         <title>{caption(line)}</title>
       </circle>
-      if jump.hits_wall() { <WallSign line={line} x={x} y={y}/> }
+      if jump.is_stopped() { <WallSign line={line} x={x} y={y}/> }
     }
   </svg>
 }
@@ -80,7 +80,7 @@ pub view Errors(lines: [Line]) {
       <path class="mark" class.borrowed={is_borrowed(jump)} d="M{left} 0V{top}h{@bar_width}V0z">
         <title>{caption(line)}</title>
       </path>
-      if jump.hits_wall() {
+      if jump.is_stopped() {
         <WallSign line={line} x={left + @bar_width / 2.0} y={top}/>
       }
     }

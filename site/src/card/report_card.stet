@@ -79,8 +79,8 @@ view Plots(course: Course, lines: [Line]) {
       <b>"How far she went"</b>
       <span class="key">"borrowed legs"</span>
       <span class="key own">"her own"</span>
-      if lines.any(line => line.entry.jump.hits_wall()) {
-        <span class="key diamond">"hit the wall, shown as far as she would have gone"</span>
+      if words.things_hit(lines.map(line => line.entry.jump)) is some(things) {
+        <span class="key diamond">"hit {things}, shown as far as she would have gone"</span>
       }
     </figcaption>
     <div class="side-by-side"><Distances lines={lines}/><Errors lines={lines}/></div>

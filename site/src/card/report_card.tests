@@ -73,7 +73,7 @@ fn in_meters(from: Spot, to: Spot) -> Text {
 
 fn expected_result(flight: Flight) -> Text {
   entry = flight.entry
-  if flight.is_stopped() { return "Hit the wall" }
+  if flight.stopped_by() is some(thing) { return "Hit the {thing}" }
   if entry.has_star { return "Won a star" }
   if entry.surface is some(kind) { "Landed on the {kind.noun}" } else { "Fell on the floor" }
 }
@@ -120,7 +120,7 @@ test "each pupil is graded on her own jumps, whichever body she made them in" {
 
 test "every jump of a whole game is on each of its pupil's plots, once and in its place" {
   set_time_limit(120s)
-  game = if each(false, true) { play_wildly(0) } else { play_clumsily(6) }
+  game = each(play_clumsily(6), play_wildly(0), play_wildly(0, number: 42))
   tab = resume(game.history)
   tab.click("Report card")
   pupil = each(Pupil.pip, Pupil.greta)
@@ -151,7 +151,7 @@ fn expect_color(tab: BrowserTab, mark: Str, entry: Entry) {
   expect attributes(tab, mark, ["class"]).contains("borrowed") == is_borrowed
 }
 
-// A mark has a diamond in its own color, centered on (x, y), exactly when a wall stopped her.
+// A mark has a diamond in its own color, centered on (x, y), exactly when something stopped her.
 fn expect_wall_sign(tab: BrowserTab, mark: Str, flight: Flight, x: F64, y: Str) {
   sign = "{mark} + .wall"
   expect tab.count(css(sign)) == if flight.is_stopped() { 1 } else { 0 }

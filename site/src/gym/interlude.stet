@@ -68,7 +68,12 @@ pub view Interlude(on.report) {
     if game.exam.is_over() { on.report() } else { game.call_next() }
   }
 
-  <form class="interlude light" class.opening={@is_opening} class.sports-day={@is_opening and game.choice.is_sports_day} on.submit={go_on()}>
+  <form
+    class="interlude light"
+    class.opening={@is_opening}
+    class.sports-day={@is_opening and game.choice.is_sports_day}
+    on.submit={go_on()}
+  >
     <h2>{@caption.title}</h2>
     <p id="story">{@caption.story}</p>
     if @is_opening { <Chooser has_tried={@has_tried}/> }

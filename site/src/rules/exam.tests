@@ -1,5 +1,7 @@
+import ./course { CourseNumber }
+import ./flights { Crash, flights_in }
 import ./obstacle { Obstacle }
-import ./players { corrected, cross, next_point }
+import ./players { corrected, cross, next_point, play_wildly }
 
 const first_mat = Spot { x: 530, y: 330 }
 
@@ -134,4 +136,17 @@ test "a run that's headed through a hurdle ends where it would without one" {
   pointed = Spot { x: 338, y: each(300, 352, 440) }
   expect exam.point(pointed) == plain.point(pointed)
   expect exam.entries.is_empty() and exam.place != starting_spot
+}
+
+test "every jump of a wild sports day ends as it does when it's followed step by step" (
+  number: CourseNumber,
+  seed: Int,
+) {
+  for flight in flights_in(play_wildly(seed, number: number).exam) {
+    (entry, jump) = (flight.entry, flight.entry.jump)
+    expect flight.crash
+      == jump.hit.map(hit => Crash { thing: hit.obstacle.kind.name, by: hit.by, at: jump.actual })
+    if flight.crash is none { expect jump.actual == flight.end.kept_in_gym() }
+    if flight.is_stopped() { expect entry.surface is none and not entry.has_star }
+  }
 }

@@ -1,6 +1,6 @@
 // The two pupils: who is in which body, what each has learned, and every jump that they've made.
 import ./legs { Body, Legs, learn, misjudge }
-import ./obstacle { Hit, Obstacle, first_hit, is_first_hit }
+import ./obstacle { Barrier, Hit, Obstacle, first_hit, is_first_hit }
 import ./spot { Spot, gym_depth, gym_length }
 
 pub table Pupil | title: Str | own_body: Body {
@@ -32,6 +32,8 @@ pub fn Jump.unhindered_length(self) -> Int {
 }
 
 pub fn Jump.hits_wall(self) -> Bool { @hit is none and @actual != @unhindered }
+
+pub fn Jump.hits(self, kind: Barrier) -> Bool { @hit is some(hit) and hit.obstacle.kind == kind }
 
 pub fn Jump.is_stopped(self) -> Bool { @hit is not none or @hits_wall() }
 
