@@ -1,8 +1,8 @@
-import test_tabs { BrowserTab, css, open_tab }
+import test_tabs { css, open_tab }
 import ./rules/course { Round, ordinary_test }
 import ./rules/exam { Exam }
 import ./rules/players { play_clumsily }
-import ./steps { attributes, begin, cross, gym, resume, settle }
+import ./steps { begin, cross, gym, measure, resume, settle }
 
 with test_tabs
 
@@ -12,17 +12,6 @@ test "the first course is drawn where the rules have it" {
   expect tab.attribute(css("[data-kind=vault]"), "transform") == "translate(1630 421)"
   expect tab.attribute(css("[data-kind=vault] .top"), "width") == "140"
   expect tab.attribute(css("[data-kind=vault] .top"), "height") == "72"
-}
-
-// Measures each shape on the screen, and gives its left, top, width and height in the svg's units.
-fn measure(tab: BrowserTab, svg: Str, shapes: Str) -> List<List<Int>> {
-  frame = tab.bounding_box(css(svg))
-  view_box = attributes(tab, svg, ["viewBox"]).split(' ').list().filter_map(word => word.to_float())
-  unit = view_box[2] / frame.width
-  tab.bounding_boxes(css("{svg} {shapes}")).map(box => {
-    (left, top) = (view_box[0] + (box.x - frame.x) * unit, view_box[1] + (box.y - frame.y) * unit)
-    [left, top, box.width * unit, box.height * unit].map(size => size.round().to_int_clamped())
-  })
 }
 
 test "every piece has the place and size that the rules give it, in the gym and on the plan" {

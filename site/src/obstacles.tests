@@ -91,9 +91,11 @@ test "a head that's exactly 2.40 m up passes under the banner" {
 
 test "the forecast shows a hit beforehand, and the star stays in its hoop" {
   tab = after([(431, 366)])
+  hover(tab, 696, 449)
+  expect tab.count(css(".forecast, .warning")) == 0
   tab.click("Show where she’ll land")
   hover(tab, 696, 449)
-  expect tab.texts(css(".forecast")) == ["✕"]
+  expect tab.texts(css(".forecast, .warning")) == ["✕", "32 cm too high"]
   expect attributes(tab, ".forecast", ["transform"]) == "translate(675 506.8)"
   send(tab, 696, 449)
   expect tab.count(css(".star")) == 3

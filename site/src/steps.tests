@@ -80,3 +80,14 @@ pub fn attributes(tab: BrowserTab, selector: Str, names: [Str]) -> Text {
 
 // Where the lanky body stands in the picture.
 pub fn feet(tab: BrowserTab) -> Text { attributes(tab, ".figure.lanky .shadow", ["cx", "cy"]) }
+
+// Measures each shape on the screen, and gives its left, top, width and height in the svg's units.
+pub fn measure(tab: BrowserTab, svg: Str, shapes: Str) -> List<List<Int>> {
+  frame = tab.bounding_box(css(svg))
+  view_box = attributes(tab, svg, ["viewBox"]).split(' ').list().filter_map(word => word.to_float())
+  unit = view_box[2] / frame.width
+  tab.bounding_boxes(css("{svg} {shapes}")).map(box => {
+    (left, top) = (view_box[0] + (box.x - frame.x) * unit, view_box[1] + (box.y - frame.y) * unit)
+    [left, top, box.width * unit, box.height * unit].map(size => size.round().to_int_clamped())
+  })
+}

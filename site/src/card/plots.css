@@ -15,6 +15,9 @@ circle.mark { fill-opacity: 0.8; }
 .plan { border-radius: 8px; background: #eee0c3; }
 .plan rect { fill: #d9d5d8; }
 .plan .floor { fill: #f8eed9; }
+.obstacle { stroke-width: 14; opacity: 0.7; }
+.hurdle { stroke: var(--hurdle); }
+.banner { stroke: var(--banner); stroke-dasharray: 40 30; }
 
 .landing { stroke: var(--mind); stroke-width: 8; }
 .intended { fill: #fff; }

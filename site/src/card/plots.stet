@@ -134,6 +134,9 @@ pub view FloorPlan(round: Round, layout: Layout, lines: [Line]) {
   >
     <rect class="floor" width={gym_length} height={gym_depth} rx="20"/>
     for i, piece in layout.pieces key i { <Outline piece={piece}/> }
+    for i, obstacle in layout.obstacles key i {
+      <path class="obstacle {obstacle.kind.name}" d="M{obstacle.x} 0V{gym_depth}"/>
+    }
     for line in @in_round {
       (intended, actual) = (line.entry.jump.intended, line.entry.jump.actual)
       <g class="landing">

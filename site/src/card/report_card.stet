@@ -44,6 +44,12 @@ pub view ReportCard(of: Exam, on.close) {
       }
     </div>
     <section>
+      // This isn't in a pupil's key, which names only the things that she has hit.
+      if of.course.number is not none {
+        <small>
+          "On the floor plans, a solid orange line is a hurdle, and a dashed blue one a banner."
+        </small>
+      }
       <small>
         "A star earns a mark and a fall loses one. It takes 8 for an A+, 4 for an A, and 0 for a B."
       </small>

@@ -19,7 +19,7 @@ text {
   text-anchor: middle;
 }
 
-.reticle text {
+.reticle text, .warning {
   fill: var(--ink);
   stroke: #fff;
   stroke-width: 5;

@@ -1,8 +1,9 @@
 // The marks on the floor that help a player to aim.
 import ../game
+import ../rules/obstacle { Hit }
 import ../rules/pair { Jump }
 import ../rules/spot { Spot }
-import ../words { meters }
+import ../words { meters, shortfall }
 import ./picture { foreshortening, project }
 
 const jumps_shown = 3
@@ -36,6 +37,7 @@ pub view Target(pointed: Spot, shows_landing: Bool) {
         if entry.jump.intended != pointed { <Reach jump={entry.jump}/> }
         if shows_landing {
           <Forecast spot={entry.jump.actual} is_safe={entry.surface is not none}/>
+          if entry.jump.hit is some(hit) { <Warning spot={entry.jump.actual} hit={hit}/> }
         }
         verb = if entry.jump.intended == pointed { "Jump" } else { "Flat out:" }
         <Reticle spot={entry.jump.intended} label="{verb} {meters(entry.jump.intended_length())}"/>
@@ -75,4 +77,10 @@ view Forecast(spot: Spot, is_safe: Bool) {
       if is_safe { "✓" } else { "✕" }
     </text>
   </g>
+}
+
+view Warning(spot: Spot, hit: Hit) {
+  at = project(spot).raised(24.0)
+
+  <text class="warning" x={at.x} y={at.y}>{shortfall(hit)}</text>
 }

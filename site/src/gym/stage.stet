@@ -1,6 +1,7 @@
 import ../game
 import ./aim
 import ./apparatus { Apparatus }
+import ./barriers { Hindrance }
 import ./camera
 import ./cast { Cast }
 import ./chalk { PastJumps, Target }
@@ -27,6 +28,9 @@ pub view Stage(on.report) {
       <Scenery/>
       for i, piece in game.exam.layout().pieces key i {
         <Apparatus piece={piece} has_star={game.exam.has_star_on(piece)}/>
+      }
+      for i, obstacle in game.exam.layout().obstacles key i {
+        <Hindrance obstacle={obstacle} lane={game.stance.ground.y}/>
       }
       <PastJumps/>
       if game.is_listening and aim.spot is some(pointed) {
