@@ -42,9 +42,9 @@ action make_move(spot: Spot) {
   // It's saved before she leaves the ground, so a reload can't take back a bad jump.
   @saved.change(it => it.turns.push(:pointed(i16(spot.x), i16(spot.y))))
   move = @exam.foresee(spot)
-  await perform(acts.leading_to(move))
+  await perform(acts.leading_to(move, @exam.layout().obstacles))
   _ = @exam.point(spot)
-  await perform(acts.following(move))
+  await perform(acts.following(move, @exam.layout().obstacles))
 }
 
 // The course is saved as soon as it's chosen, and the gym behind the opening card shows it.

@@ -28,8 +28,11 @@ pub fn accompany(act: Act) {
 fn tones_of(act: Act) -> List<Tone> {
   match act {
     :stepping_up => tune([2100, 2250, 2100])
-    :flying(jump) if jump.body == :tiny => [Tone { from: 420, to: 900, seconds: 0.25 }]
-    :flying(_) => [Tone { from: 170, to: 520, seconds: 0.4 }]
+    :flying(jump) | :soaring(jump) if jump.body == :tiny => [
+      Tone { from: 420, to: 900, seconds: 0.25 },
+    ]
+    :flying(_) | :soaring(_) => [Tone { from: 170, to: 520, seconds: 0.4 }]
+    :dropping(_) => [Tone { from: 620, to: 260, seconds: 0.12 }]
     :landing(entry) if entry.has_star => tune([988, 1319, 1568])
     :landing(entry) if entry.surface is some(:finish) => tune([523, 659, 784, 1047, 784, 1047])
     :landing(_) => [Tone { from: 210, to: 80, seconds: 0.16 }]

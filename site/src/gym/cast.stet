@@ -41,7 +41,8 @@ pub view Cast() {
   }
   <NameTag pupil={@watching_pupil} at={tag_place(@watchers_head, @runners_head)}/>
   <NameTag pupil={game.exam.pupil()} at={tag_place(@runners_head, @watchers_head)}/>
-  if game.exam.phase == :crossing and game.act is not :crouching(_) | :flying(_) | :swapping {
+  if game.exam.phase == :crossing
+      and game.act is not :crouching(_) | :flying(_) | :soaring(_) | :dropping(_) | :swapping {
     <Bubble text={@quip} at={@runners_head.raised(tag_height + 26.0)}/>
   }
 }

@@ -46,6 +46,12 @@ pub table airborne(pupil: Pupil) -> Pose {
   :greta => pose(5, [-8, -20, 30, -50], [140, 160, 160, 172])
 }
 
+// In this pose, each body is drawn as tall as the rules say that it is.
+pub table upright(pupil: Pupil) -> Pose {
+  :pip   => pose(0, [20, 20, -20, -20], [-95, -100, 95, 100])
+  :greta => pose(0, [20, 20, -45, -80], [70, 100, 85, 115])
+}
+
 pub table triumph(pupil: Pupil) -> Pose {
   :pip   => pose(-7, [0, 0, 4, 4], [-138, -146, 140, 148])
   :greta => pose(-3, [-14, -14, 22, 8], [-55, 25, 112, 178])
