@@ -120,11 +120,24 @@ pub fn Layout.piece_at(self, spot: Spot) -> Piece? {
   @pieces.first_where(piece => piece.holds(spot))
 }
 
+// Anywhere that she can stand on a piece is on the same side of each obstacle as its center is.
+pub proof fn no_obstacle_divides(layout: Layout, piece: Piece, spot: Spot) {
+  require layout.pieces.has(piece) and piece.holds(spot)
+  claim every obstacle in layout.obstacles {
+    spot.x != obstacle.x and (spot.x < obstacle.x) == (piece.center.x < obstacle.x)
+  }
+
+  prove (spot.x - piece.center.x).abs() <= piece.kind.width / 2 + toehold
+}
+
 pub const last_course = 999
 pub type CourseNumber = Int where 1 <= it <= last_course
 
 // A layout for each round. `number` is none for the ordinary test.
 pub data Course { number: CourseNumber?, borrowed: Layout, returned: Layout, charged: Layout }
+  where not borrowed.has_charged_mat() and not returned.has_charged_mat()
+
+fn Layout.has_charged_mat(self) -> Bool { @pieces.any(piece => piece.kind == :charged) }
 
 pub fn Course.layout(self, round: Round) -> read Layout {
   match round {

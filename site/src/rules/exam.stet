@@ -1,6 +1,9 @@
 // The obstacle test. In each round the lanky body crosses the gym, and then the tiny one.
-import ./course { Course, Kind, Layout, Piece, Round, ordinary_test, start_mat, starting_spot }
+import ./course {
+  Course, Kind, Layout, Piece, Round, no_obstacle_divides, ordinary_test, start_mat, starting_spot,
+}
 import ./legs { Body }
+import ./obstacle { is_first_hit }
 import ./pair { Jump, Pair, Pupil }
 import ./spot { Spot }
 
@@ -149,13 +152,18 @@ pub fn Exam.point(edit self, pointed: Spot) -> Move? {
   if @phase != :crossing { return none }
   move = @foresee(pointed)
   match move {
-    :run(run) => @place = run.to
+    :run(run) => {
+      proof no_obstacle_divides(@layout(), @footing, @place)
+      proof no_obstacle_divides(@layout(), @footing, run.to)
+      @place = run.to
+    }
     :leap(entry) => {
       spot = @pair.jump(@runner, @place, pointed, @course.layout(@round).obstacles).actual
       @entries.push(entry)
 
       // After a fall, she goes back to where she took off.
-      piece = @layout().piece_at(spot) else return move
+      piece = @course.layout(@round).piece_at(spot) else return move
+      proof landing_beyond_means_passing(@course.layout(@round), @runner, @footing, @place, spot)
       (@footing, @place) = (piece, spot)
       if entry.has_star { @emptied_hoops.push(piece) }
       if piece.kind == :charged { @pair.swap() }
@@ -164,6 +172,23 @@ pub fn Exam.point(edit self, pointed: Spot) -> Move? {
   }
 
   move
+}
+
+// She never stands on an obstacle's line, so a flight that changes her side of one has reached it.
+proof fn landing_beyond_means_passing(
+  layout: Layout,
+  body: Body,
+  footing: Piece,
+  from: Spot,
+  to: Spot,
+) {
+  require layout.pieces.has(footing) and footing.holds(from)
+  require is_first_hit(none, layout.obstacles, body, from, to)
+  claim every obstacle in layout.obstacles {
+    (from.x < obstacle.x) == (to.x < obstacle.x) or obstacle.is_passed(body, from, to, 0)
+  }
+
+  no_obstacle_divides(layout, footing, from)
 }
 
 // Calls the next runner to the start. Each round begins with a swap.
