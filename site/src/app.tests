@@ -2,7 +2,8 @@ import test_tabs { css, open_tab }
 import ./rules/course { Round, ordinary_test }
 import ./rules/exam { Exam }
 import ./rules/players { play_clumsily }
-import ./steps { begin, cross, gym, measure, resume, settle }
+import ./rules/sports_day { course_for }
+import ./steps { begin, begin_course, cross, gym, measure, resume, settle }
 
 with test_tabs
 
@@ -94,6 +95,28 @@ test "a phone shows the whole gym either way up, and has room to cross it" {
   expect not tab.overflows_horizontally(css("html"))
   tab.click("Report card")
   expect not tab.overflows_horizontally(css(".report"))
+}
+
+test "both runners can win every star of a sports day's round on the narrowest phone" {
+  set_time_limit(5m)
+  tab = begin_course("999")
+  tab.resize(320, 640)
+  var twin = Exam(course_for(999))
+  for next in ["Next runner", "Swap back"] {
+    settle()
+    twin.call_next()
+    cross(tab, edit twin)
+    tab.click(next)
+  }
+
+  expect tab.texts(css(".coach header"))
+    == ["Course 999 · Round 2 of 3: Your own legs 6 stars, 0 falls"]
+  expect not tab.overflows_horizontally(css("html"))
+}
+
+test "clicking and typing at random breaks nothing on a sports day" {
+  set_time_limit(120s)
+  begin_course("1").run_random_steps(60)
 }
 
 test "clicking and typing at random breaks nothing" {
