@@ -4,7 +4,8 @@ Pip is a tiny gymnast and Greta is a lanky goalkeeper, and they've swapped bodie
 obstacle test. You point at a landing, and she jumps with the effort that her old legs would have
 needed, so you have to aim wrong on purpose. Every landing teaches her a little. Then they swap
 back, and their own legs feel wrong. In the third round, the purple mats swap them in mid-course.
-A report card plots where each of them meant to land against where she did.
+A report card plots where each of them meant to land against where she did. On sports day, they do
+it all on one of 999 numbered courses, with hurdles and banners in the way.
 
 It's a page of HTML and SVG, written in Stet. Stet's pages are experimental, and this one has been
 tried only in Chromium.
@@ -67,7 +68,8 @@ three rounds, swaps, learning and grades, on a numbered course with hurdles and 
 - **Choosing.** Type a course number from 1 to 999, or press "Surprise me" to have one filled in.
   Spaces around it and zeros before it are ignored. Any other entry is refused with a sentence, and
   starts no game. The gym shows the course as soon as it's chosen, and the coach and the report card
-  show its number. A reload, "Start over" and "Play again" all keep it.
+  show its number. A reload, "Start over" and "Play again" all keep it. A refused entry isn't kept,
+  so a reload then shows the ordinary test.
 - **Courses.** A number always gives the same three layouts. Each has the usual start and finish,
   three hoops, and two to four obstacles, with at least one hurdle and one banner. The third has two
   purple mats. Pieces never overlap or reach a wall. Course 1's first round has the ordinary test's
@@ -91,7 +93,12 @@ line crosses it, rounded toward her take-off and kept inside the gym.
   or high she was, rounded up to a centimeter.
 - The table and the plots treat it as they do a wall. Her key names only the things that she has
   hit, and what she says aloud is about the obstacle.
-- "Show where she'll land" marks the hit beforehand.
+- "Show where she'll land" marks the hit beforehand, and says how far too low or high she'd be.
+
+The picture looks straight along each obstacle, so it's drawn in pale sections, with a bold one in
+the runner's lane that shows its height against her. On a jump that meets one, she stays upright
+and flies at exactly the rules' height, with no somersault or dive. On the floor plans, a hurdle is
+a solid orange line and a banner a dashed blue one.
 
 ## The rules, and what's proved
 
@@ -106,15 +113,25 @@ The claims are in site/src/rules, apart from those in words.stet and app.stet.
 - **Habits stay with the mind, and strength with the body.** A swap puts each mind in the other
   body, and changes neither habit. Every landing is worked out from the habit of the mind and the
   legs of the body that made the jump. Whichever way she jumps, she goes wrong by the difference
-  between them, to within 3 cm along and across, unless a wall stops her. (pair.stet, exam.stet,
-  legs.stet)
+  between them, to within 3 cm along and across, unless a wall or an obstacle stops her.
+  (pair.stet, exam.stet, legs.stet)
 - **The report has exactly one entry for each jump, in order.** A jump adds one at the end, and a
   run or a swap adds none. The list for a pupil's plots and grade has all of her jumps, in order,
   and none of the other's. Drawing those lists is only tested. (exam.stet, report.stet)
 - **A jump's result is "Hit the wall" exactly when a wall stopped it,** and that's always a fall.
   The two lengths that the plots are given are the same wherever in the gym she makes that jump, so
-  no wall changes them. Drawing them, and the words of the coach and the pupils, are only tested.
-  (pair.stet, exam.stet, words.stet)
+  no wall or obstacle changes them. Drawing them, and the words of the coach and the pupils, are
+  only tested. (pair.stet, exam.stet, words.stet)
+- **Nobody gets past an obstacle without clearing it,** by the heights above, and no run ever
+  changes her side of one. Whether she clears it depends only on her flight and her body.
+  (obstacle.stet, pair.stet, exam.stet)
+- **The first obstacle that she fails stops her, and no other does.** She comes down where her line
+  crosses it, and how far out she was is rounded up to a centimeter. That's always a fall, wins no
+  star, and teaches her as any jump does. Its Result names the hurdle or the banner, and no other
+  jump's does. (obstacle.stet, pair.stet, exam.stet, words.stet)
+- **A game keeps the course that it began with,** and a saved one is played back on the course that
+  its number gives. With no number, that's the ordinary test. (exam.stet, history.stet,
+  sports_day.stet)
 - **A run goes as far along its line as her piece allows,** in fortieths of its length, each to
   within a centimeter along and across the gym. That's so in any direction and on any piece.
   (course.stet, spot.stet, exam.stet)
@@ -123,7 +140,7 @@ The claims are in site/src/rules, apart from those in words.stet and app.stet.
 - **Practice never makes her habit worse for the legs that she's using.** Each landing brings a
   wrong habit a fifth of the way to them, give or take rounding, and never past them. Rounding can
   still add a centimeter to a miss. Once the habit fits, she goes exactly the way that she means to,
-  unless a wall or the edge of a run stops her. (legs.stet)
+  unless a wall, an obstacle or the edge of a run stops her. (legs.stet)
 - **Between moves, the runner is always on a piece of this round's apparatus.** She stays where she
   lands, and after a fall she's back where she took off. All of a piece's top holds her, and nothing
   more than 8 cm past an edge does. (exam.stet, course.stet)
@@ -135,6 +152,9 @@ The claims are in site/src/rules, apart from those in words.stet and app.stet.
 - **No handler calls `game.start_over` without a yes from a dialog.** That doesn't stop other code
   in game.stet from erasing the game, and it rests on Stet's experimental model of pages. (app.stet)
 
+That no piece reaches a wall, and no obstacle crosses a piece, is checked whenever a layout is made,
+and the proofs rest on that check. The tests make all 999 courses.
+
 The claims share some geometry with the code, so a slip there would leave them true. It's only
 tested, along with the rest of these:
 
@@ -143,6 +163,15 @@ tested, along with the rest of these:
   rules give it.
 - The line between a C and a D.
 - That every star can be won without a fall, and that wild pointing never leaves her stuck.
+- That each of the 999 courses has the pieces and obstacles that it should, that none of them
+  overlap, and that no two layouts are alike. A checksum pins them all.
+- That every course is fair. On each one, a player who is always 10 cm off wins all 18 stars with no
+  fall, pointing only at what the narrowest window shows. From every piece, in both bodies and at
+  three stages of learning, she can run up from its rim and jump on, for each of twelve directions
+  of slip. Those are samples of the habits, spots and slips, and not all of them.
+- That hits agree with a model that follows her a centimeter at a time, that she's drawn at the
+  height that the rules give her, and that obstacles are drawn in their places and cover no piece.
+- Choosing a course, and refusing other entries.
 - That three recorded games keep their landings, habits, stars, falls and grades.
 - That a reload loses nothing, in any of the six crossings, and that jumps made while storage was
   full are saved later. Every page test also checks that the saved turns play back to the game on
@@ -150,7 +179,8 @@ tested, along with the rest of these:
 - That the card shows the right jumps for the right pupil. Every row of the table and every mark on
   the plots is read back, for a game of 74 jumps in which the pupils fare differently, and every
   mark for a game of wild aim. In three such games, every mark is measured to be inside its own plot.
-- That every fact of every jump is in view, which is measured at ten widths from 320 px up.
+- That every fact of every jump is in view, which is measured at ten widths from 320 px up, and
+  that the plots' labels are 10 px or more, at fourteen.
 - The rest of the page: that a click makes one move, even when it's doubled or fingers and keys
   overlap, the figures on the sidelines, showing each swap, starting over, keys and their focus,
   touch, and fitting on a phone.
@@ -162,8 +192,12 @@ The drawings were checked by eye. No test listens to the sound.
 In site/src, rules/ has the game, with no vars or views. game.stet holds the test that's under way,
 gym/ draws it and takes the player's aim, and card/ is the report card.
 
+rules/sports_day.stet builds each layout from its number, a safe jump at a time. A saved game holds
+only that number and its turns, so any change to what it builds would rewrite games already played.
+
 The page uses Stet's look, data_table, dialog, tooltips and icons. It leaves out three parts:
 
 - shortcuts, since its only keys steer the gym while that has the focus, and aren't commands.
-- tabs, since the report card is a sheet of paper over the game, which suits a dialog.
+- tabs, since the report card is a sheet of paper over the game, which suits a dialog. Sports
+  day is a choice in a form, which suits radio buttons.
 - toasts, since the coach's remarks have to stay in view while you aim.
