@@ -95,10 +95,29 @@ line crosses it, rounded toward her take-off and kept inside the gym.
   hit, and what she says aloud is about the obstacle.
 - "Show where she'll land" marks the hit beforehand, and says how far too low or high she'd be.
 
-The picture looks straight along each obstacle, so it's drawn in pale sections, with a bold one in
-the runner's lane that shows its height against her. On a jump that meets one, she stays upright
+The picture looks straight along each obstacle. A hurdle is drawn in pale sections, with a bold one
+in the runner's lane that shows its height against her. A banner is one cloth that hangs from the
+ceiling over her lane, with only its shadow below. On a jump that meets either, she stays upright
 and flies at exactly the rules' height, with no somersault or dive. On the floor plans, a hurdle is
 a solid orange line and a banner a dashed blue one.
+
+## Sending a link to a course
+
+- **Copying.** On sports day, the report card has "Copy link" beside the course number, before,
+  during and after the game. It copies the page's own address, ending in `?course=417` for course
+  417, and says "Link copied". The link has no other query, no `#` part, and nothing else about the
+  game or the player. If the browser won't copy, the card says so, and shows the link as text that's
+  already selected.
+- **Opening.** A link leads to the opening card, with sports day chosen, its number filled in and
+  that course in the gym. Until "Swap bodies", you may still pick another or the ordinary test.
+- **Its number is read as a typed one is.** So `007` is course 7, and a bad or empty one is refused
+  at once with the usual sentence. If `course` comes twice, the first counts. The rest of the
+  address is ignored, and one with no `course` changes nothing.
+- **A link is used once,** and then leaves the address bar. So a reload or Back keeps what you've
+  chosen or played since, and doesn't keep a refused number.
+- **A link never tears up a game unasked.** If its tab has one that's begun or over, even on the
+  same course, it asks as "Start over" does. Yes leads to the link's opening card, and no drops the
+  link and keeps the game.
 
 ## The rules, and what's proved
 
