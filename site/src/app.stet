@@ -4,6 +4,7 @@ import ./card/report_card { ReportCard }
 import ./game
 import ./gym/sidelines { Sidelines }
 import ./gym/stage { Stage }
+import ./link
 import ./toolbar { Toolbar }
 
 // No handler tears up the report without asking first.
@@ -16,6 +17,8 @@ fn return_to_gym(event: KeyEvent) {
 
 view Page() {
   var shows_report = false
+
+  task follow_link { await link.follow() }
 
   <main on.keydown={return_to_gym(event)}>
     <header>

@@ -7,13 +7,12 @@ import ./sound
 pub action start_over() {
   skip if running
 
+  await offer_to_start_over("Start over?")
+}
+
+pub fn offer_to_start_over(question: Str) {
   detail = "This tears up the report card, and both pupils forget what they’ve learned."
-  if await dialog.confirm(
-    "Start over?",
-    detail: detail,
-    accept: "Tear it up",
-    is_destructive: true,
-  ) {
+  if await dialog.confirm(question, detail: detail, accept: "Tear it up", is_destructive: true) {
     game.start_over()
   }
 }

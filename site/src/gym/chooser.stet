@@ -3,9 +3,11 @@ import ../game
 import ../rules/choice { Choice, choice_of }
 import ../rules/course { last_course }
 
-// `has_tried` is true once the player has tried to begin. Until then, a blank isn't a mistake.
+// `has_tried` is true once the player has tried to begin. Until then, a blank isn't a mistake,
+// unless a link left it so.
 pub view Chooser(has_tried: Bool) {
-  live is_wrong = game.choice.is_refused() and (has_tried or not game.choice.typed.is_empty())
+  live is_wrong = game.choice.is_refused()
+    and (has_tried or game.choice.is_from_link or not game.choice.typed.is_empty())
 
   <div class="row" role="radiogroup" aria-label="What to play">
     <Option label="Ordinary test" is_sports_day={false}/>

@@ -1,14 +1,24 @@
 // What the player has chosen on the opening card.
 import ./course { CourseNumber }
 
-// `typed` is what's in the field for the course number.
-pub data Choice { is_sports_day: Bool = false, typed: Text = "" }
+// `typed` is what's in the field for the course number, and `is_from_link` says a link put it
+// there.
+pub data Choice { is_sports_day: Bool = false, typed: Text = "", is_from_link: Bool = false }
 
 pub fn choice_of(chosen: CourseNumber?) -> Choice {
   claim result.number() == chosen and not result.is_refused()
 
   number = chosen else return Choice {}
   Choice { is_sports_day: true, typed: "{number}" }
+}
+
+pub fn choice_from_link(given: Str) -> Choice {
+  claim result.number() == Choice { is_sports_day: true, typed: given }.number()
+
+  // A bad link can't be taken for the ordinary test.
+  claim result.number() is not none or result.is_refused()
+
+  Choice { is_sports_day: true, typed: given, is_from_link: true }
 }
 
 pub fn Choice.number(self) -> CourseNumber? {

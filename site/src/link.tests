@@ -1,0 +1,145 @@
+import test_tabs { BrowserTab, css, open_blank_tab, open_tab, role }
+import ./rules/history { History }
+import ./rules/players { play_clumsily }
+import ./rules/sports_day { course_for }
+import ./steps { begin_course, feet, gym, measure, resume, send, settle }
+
+with test_tabs
+
+const refusal = "Type a whole number from 1 to 999."
+
+fn heading(tab: BrowserTab) -> Text { tab.texts(css(".coach h2"))[0] }
+
+fn swap_bodies(tab: BrowserTab) {
+  tab.set_frame_rate(4)
+  tab.click("Swap bodies")
+  settle()
+}
+
+test "a link fills in its course, and plays just as the typed number does" {
+  set_time_limit(120s)
+  linked = open_tab("/?course=417")
+  expect linked.is_checked("Sports day") and linked.value("Course number") == "417"
+  expect heading(linked) == "Course 417 · Round 1 of 3: Borrowed legs"
+  expect linked.is_disabled("Start over") and linked.is_focused("Swap bodies")
+  expect measure(linked, "#gym", ".piece .top").map(box => box[0] + box[2] / 2)
+    == course_for(417).borrowed.pieces.map(piece => piece.center.x)
+  swap_bodies(linked)
+
+  tabs = [linked, begin_course("417")]
+  for tab in tabs {
+    send(tab, 480, 310)
+    expect feet(tab) == "589 402.4"
+    tab.click("Report card")
+    expect tab.texts(css("tbody tr"))
+      == ["1 Pip Greta’s legs 2.12 m 3.38 m 1.36 m Landed on the mat"]
+  }
+
+  expect tabs[0].stored(:tab, "history") == tabs[1].stored(:tab, "history")
+}
+
+test "the first course in a link counts, and the rest of the address is ignored" {
+  tab = open_tab("/?from=class&course=001&course=417#course=5")
+  swap_bodies(tab)
+  send(tab, 400, 366)
+  expect tab.texts(css(".coach p"))[0]
+    == "Pip meant 1.33 m and would have gone 2.11 m. Hit the hurdle, 8 cm too low."
+}
+
+test "a link's number is decoded, and then read as a typed one is" {
+  tab = open_tab("/?course=" + each("007", "%207%20", "%37", "7&course=abc"))
+  expect heading(tab).starts_with("Course 7 ") and tab.count(role(:alert)) == 0
+}
+
+test "a bad or empty number in a link is refused at once, starts no game and isn't kept" {
+  set_time_limit(120s)
+  ending = each("=0", "=1000", "=2.5", "=abc", "=", "", "=&course=7", "=%2B7", "=%zz", "=7%FF")
+  tab = open_tab("/?course{ending}")
+  expect tab.is_checked("Sports day") and tab.texts(role(:alert)) == [refusal]
+  swap_bodies(tab)
+  expect tab.is_disabled("Start over") and tab.texts(role(:alert)) == [refusal]
+  tab.reload()
+  expect tab.is_checked("Ordinary test")
+}
+
+test "an address with no course in it changes nothing" {
+  address = each("/?from=class", "/?racecourse=7", "/#?course=7")
+  tab = open_tab(address)
+  expect tab.is_checked("Ordinary test") and not tab.is_visible(refusal)
+  expect tab.address() == address and tab.stored(:tab, "history") is none
+}
+
+test "the player may change a link's number, and a reload doesn't change it back" {
+  tab = open_tab("/?course=417")
+  tab.type("Course number", "")
+  expect tab.count(role(:alert)) == 0
+  tab.type("Course number", "999")
+  if each(false, true) { tab.reload() }
+  swap_bodies(tab)
+  expect heading(tab) == "Course 999 · Round 1 of 3: Borrowed legs"
+}
+
+test "the player may take the ordinary test instead" {
+  tab = open_tab("/?course=1")
+  tab.click("Ordinary test")
+  if each(false, true) { tab.reload() }
+  swap_bodies(tab)
+  send(tab, 400, 366)
+  expect feet(tab) == "481 469" and heading(tab) == "Round 1 of 3: Borrowed legs"
+}
+
+test "a game that began from a link outlasts a reload and Back, with no question" {
+  tab = open_tab("/?course=417")
+  expect tab.address() == "/"
+  swap_bodies(tab)
+  send(tab, 480, 310)
+  if each(false, true) {
+    tab.reload()
+  } else {
+    tab.visit("/?elsewhere")
+    tab.back()
+  }
+
+  expect feet(tab) == "589 402.4" and not tab.is_visible("Tear it up")
+}
+
+test "a link replaces a choice that hasn't been begun, with no question" {
+  tab = resume(History { course: 7 })
+  tab.visit("/?course=417")
+  expect tab.value("Course number") == "417" and not tab.is_visible("Tear it up")
+}
+
+test "a link asks before it tears up a game, and no keeps the game" {
+  set_time_limit(120s)
+  tab = begin_course(each("1", "417"))
+  send(tab, 480, 310)
+  (saved, before) = (tab.stored(:tab, "history"), feet(tab))
+  tab.visit("/?course=417")
+  expect tab.is_visible("Start over on course 417?") and tab.is_focused("Cancel")
+  tab.press("enter")
+  for _ in 0..2 {
+    expect not tab.is_visible("Tear it up") and tab.is_focused(gym())
+    expect tab.stored(:tab, "history") == saved and feet(tab) == before
+    tab.reload()
+  }
+}
+
+test "yes leads from any game to the link's opening card, even if nothing can be saved" {
+  set_time_limit(120s)
+  tab = resume(play_clumsily(each(1, 6)).history)
+  tab.set_storage_full(each(false, true))
+  tab.visit("/?course=417")
+  tab.click("Tear it up")
+  expect tab.value("Course number") == "417" and tab.is_focused("Swap bodies")
+  swap_bodies(tab)
+  expect tab.texts(css(".coach header"))
+    == ["Course 417 · Round 1 of 3: Borrowed legs 0 stars, 0 falls"]
+}
+
+test "a bad link says so before it costs a game" {
+  tab = begin_course("1")
+  tab.visit("/?course=abc")
+  expect tab.is_visible("This link has no course that you can play. Start over anyway?")
+  tab.click("Tear it up")
+  expect tab.value("Course number") == "abc" and tab.texts(role(:alert)) == [refusal]
+}
