@@ -1,11 +1,14 @@
 import widgets/dialog
 import widgets/tooltips
+import ./card/copy_link { BrowserCopier, Copier }
 import ./card/report_card { ReportCard }
 import ./game
 import ./gym/sidelines { Sidelines }
 import ./gym/stage { Stage }
 import ./link
 import ./toolbar { Toolbar }
+
+with Copier = BrowserCopier {}
 
 // No handler tears up the report without asking first.
 claim before game.start_over() { dialog.confirm returned true }

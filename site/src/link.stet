@@ -3,6 +3,7 @@ import browser
 import router
 import ./game
 import ./rules/choice { choice_from_link }
+import ./rules/course { CourseNumber }
 import ./toolbar
 
 // Chooses the course that the page's address names, if it names one.
@@ -22,4 +23,7 @@ pub fn follow() {
   window.history.replace_state(window.history.state, "", page_address())
 }
 
+// This has no query or fragment.
 fn page_address() -> Text { window.location.origin + window.location.pathname }
+
+pub fn to_course(number: CourseNumber) -> Text { "{page_address()}?course={number}" }

@@ -17,6 +17,7 @@ header {
 }
 
 .masthead { padding-bottom: 0.75rem; border-bottom: 4px double var(--ink); }
+.masthead .row { --gap: 0.3rem 0.75rem; }
 .masthead small { font-size: 0.72rem; letter-spacing: 0.1em; text-transform: uppercase; }
 
 h2 { font: 700 clamp(1.4rem, 4vw, 2rem) Georgia, serif; }

@@ -4,6 +4,7 @@ import ../rules/exam { Exam }
 import ../rules/pair { Pupil }
 import ../rules/report { Grade, Line }
 import ../words
+import ./copy_link { CopyLink }
 import ./jump_log { JumpLog }
 import ./plots { Distances, Errors, FloorPlan }
 
@@ -24,19 +25,22 @@ pub view ReportCard(of: Exam, on.close) {
   <dialog.Dialog class="report light" aria-labelledby="report-title" on.close={on.close()}>
     <header class="masthead">
       <div>
-        <small>
-          "Physical education · "
-          if of.course.number is some(number) {
-            "sports day, course {number}"
-          } else {
-            "obstacle test"
-          }
-        </small>
+        <div class="row">
+          <small>
+            "Physical education · "
+            if of.course.number is some(number) {
+              "sports day, course {number}"
+            } else {
+              "obstacle test"
+            }
+          </small>
+          if of.course.number is some(number) { <CopyLink key={number} number={number}/> }
+        </div>
         <h2 id="report-title">
           if of.is_over() { "Report card" } else { "Report card, so far" }
         </h2>
       </div>
-      <button on.click={on.close()}>"Close"</button>
+      <button autofocus on.click={on.close()}>"Close"</button>
     </header>
     <div class="pupils">
       for pupil in Pupil.all {
