@@ -1,4 +1,3 @@
-import json
 import test_tabs { BrowserTab, css, open_tab }
 import ../rules/history { History }
 import ../rules/players { play_wildly }

@@ -7,10 +7,16 @@ ellipse, .edge { fill: var(--paint); }
 
 .tape { stroke-width: 14; opacity: 0.3; }
 .legs { stroke: var(--ink); stroke-width: 3.5; }
-.rope { stroke-width: 14; opacity: 0.3; }
-.plumb { stroke-width: 3; stroke-dasharray: 5 6; }
 .section { opacity: 0.55; }
 .gauge .edge { stroke: var(--ink); stroke-width: 1.5; }
+
+/* Nothing under a banner has its color, or the two would join into a pole. */
+.banner .tape { stroke: #5c3a14; stroke-width: 40; opacity: 0.09; }
+.shade { fill: #5c3a14; opacity: 0.2; }
+.cord { stroke: var(--ink); stroke-width: 1.5; }
+.fold { stroke: #fff; stroke-width: 5; stroke-linecap: round; opacity: 0.2; }
+.trim { stroke: #f6c24b; stroke-width: 4; }
+.rod { fill: #8a5a36; }
 
 text {
   fill: var(--paint);

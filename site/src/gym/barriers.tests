@@ -2,7 +2,7 @@ import test_tabs { css, open_tab }
 import ../rules/course { Round }
 import ../rules/players { play_wildly }
 import ../rules/sports_day { course_for }
-import ../steps { begin_course, measure, resume, send, settle }
+import ../steps { begin_course, feet, measure, resume, send, settle }
 
 with test_tabs
 
@@ -23,12 +23,31 @@ test "each obstacle is drawn at its place, and at its height in the runner's lan
   tab = begin_course("1")
   expect measure(tab, "#gym", ".tape").map(box => [box[0] + box[2] / 2, box[1], box[3]])
     == [[380, 265, 360], [675, 265, 360], [1750, 265, 360], [2090, 265, 360]]
-  for feet in [469, 439] {
-    expect measure(tab, "#gym", ".hurdle .gauge .edge").map(box => box[1]) == [feet - 60, feet - 60]
+  for lane in [469, 439] {
+    expect measure(tab, "#gym", ".hurdle .gauge .edge").map(box => box[1]) == [lane - 60, lane - 60]
     expect measure(tab, "#gym", ".banner .gauge .edge").map(box => box[1] + box[3])
-      == [feet - 240, feet - 240]
+      == [lane - 240, lane - 240]
     send(tab, 430, 340)
   }
+}
+
+test "a banner hangs from the ceiling, with only its shadow below, whatever her lane" {
+  set_time_limit(120s)
+  tab = begin_course("1")
+  var lanes = List<Int>()
+  for y in [270, 420] {
+    send(tab, 200, y)
+    lane = feet(tab).cut(' ').1?.to_float() else panic("her shadow is drawn")
+    lanes.push(lane.round().to_int_clamped())
+    parts = measure(tab, "#gym", ".banner :is(path, rect, ellipse):not(.tape, .shade)")
+    expect parts.map(box => box[1]).min() == 0
+    expect parts.map(box => box[1] + box[3]).max() == (lane - 240.0).round().to_int_clamped()
+
+    // Every piece is at least 30 cm from it.
+    expect parts.all(box => [675, 2090].any(at => at - 30 < box[0] and box[0] + box[2] < at + 30))
+  }
+
+  expect lanes[1] - lanes[0] > 90
 }
 
 test "no part of an obstacle covers the top of a piece" {
@@ -39,7 +58,9 @@ test "no part of an obstacle covers the top of a piece" {
     tab.type("Course number", "{number}")
     tops = tab.bounding_boxes(css(".piece .top"))
     parts = tab.bounding_boxes(css(".obstacle :is(path, rect, ellipse, text)"))
-    expect parts.size > 30 and parts.all(part => not tops.any(top => top.overlaps(part)))
+    obstacles = course_for(number).borrowed.obstacles
+    expect parts.size == obstacles.sum(obstacle => if obstacle.kind == :hurdle { 19 } else { 9 })
+    expect parts.all(part => not tops.any(top => top.overlaps(part)))
   }
 }
 
