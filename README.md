@@ -151,6 +151,8 @@ The claims are in site/src/rules, apart from those in words.stet and app.stet.
 - **A game keeps the course that it began with,** and a saved one is played back on the course that
   its number gives. With no number, that's the ordinary test. (exam.stet, history.stet,
   sports_day.stet)
+- **A link's number picks the course that typing it would,** or else is refused. Finding it in the
+  address, and handing that choice to the game, are only tested. (choice.stet)
 - **A run goes as far along its line as her piece allows,** in fortieths of its length, each to
   within a centimeter along and across the gym. That's so in any direction and on any piece.
   (course.stet, spot.stet, exam.stet)
@@ -168,8 +170,9 @@ The claims are in site/src/rules, apart from those in words.stet and app.stet.
   never lower a grade. (exam.stet, report.stet)
 - **Playing back a saved game takes every saved turn, once and in order.** That the page saves the
   right turns, and reads them back, is only tested. (history.stet)
-- **No handler calls `game.start_over` without a yes from a dialog.** That doesn't stop other code
-  in game.stet from erasing the game, and it rests on Stet's experimental model of pages. (app.stet)
+- **No handler or link calls `game.start_over` without a yes from a dialog.** That doesn't stop
+  other code in game.stet from erasing the game, and it rests on Stet's experimental model of pages.
+  (app.stet)
 
 That no piece reaches a wall, and no obstacle crosses a piece, is checked whenever a layout is made,
 and the proofs rest on that check. The tests make all 999 courses.
@@ -190,7 +193,11 @@ tested, along with the rest of these:
   of slip. Those are samples of the habits, spots and slips, and not all of them.
 - That hits agree with a model that follows her a centimeter at a time, that she's drawn at the
   height that the rules give her, and that obstacles are drawn in their places and cover no piece.
+- That a banner hangs from the ceiling, with nothing but its shadow below.
 - Choosing a course, and refusing other entries.
+- Opening a link, in a new tab or over a game, and that a copied one names the card's course and
+  nothing else. The tests use a stand-in for a browser that won't copy. That the link is then
+  selected, ready for Ctrl+C, was checked by hand.
 - That three recorded games keep their landings, habits, stars, falls and grades.
 - That a reload loses nothing, in any of the six crossings, and that jumps made while storage was
   full are saved later. Every page test also checks that the saved turns play back to the game on
@@ -209,7 +216,8 @@ The drawings were checked by eye. No test listens to the sound.
 ## The code
 
 In site/src, rules/ has the game, with no vars or views. game.stet holds the test that's under way,
-gym/ draws it and takes the player's aim, and card/ is the report card.
+gym/ draws it and takes the player's aim, and card/ is the report card. link.stet follows and makes
+links to a course.
 
 rules/sports_day.stet builds each layout from its number, a safe jump at a time. A saved game holds
 only that number and its turns, so any change to what it builds would rewrite games already played.
@@ -219,4 +227,5 @@ The page uses Stet's look, data_table, dialog, tooltips and icons. It leaves out
 - shortcuts, since its only keys steer the gym while that has the focus, and aren't commands.
 - tabs, since the report card is a sheet of paper over the game, which suits a dialog. Sports
   day is a choice in a form, which suits radio buttons.
-- toasts, since the coach's remarks have to stay in view while you aim.
+- toasts, since the coach's remarks have to stay in view while you aim, and so does a link that
+  you have to copy by hand.
