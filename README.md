@@ -121,66 +121,66 @@ a solid orange line and a banner a dashed blue one.
 
 ## The rules, and what's proved
 
-These are proved for every game, of calls that return. Nothing proves that the page never panics.
-The claims are in site/src/rules, apart from those in words.stet and app.stet.
+The rules below are proved for every game. The proofs cover how a move is worked out and recorded.
+Turning your click into a spot, saving, and showing the results are only tested. Nor is it proved
+that the page never stops with an error. The claims are in site/src/rules, apart from those in
+words.stet and app.stet.
 
-- **A pupil's aim is adjusted only from her own jumps.** Her habit is always exactly what those
-  jumps, in order, make of the one that she began with. She means to land where you point, cut short
-  only by her own habit. If she has made the same jumps in two games, then the same click, from the
-  same spot and body, gives the same jump in both, whatever the other pupil did. A run is misjudged
-  by that habit too. (pair.stet, exam.stet)
+- **A pupil's aim is adjusted only from her own jumps.** Her habit is the one that she began with,
+  changed by each of her jumps in turn, and by nothing that the other pupil does. She means to land
+  where you point, or as far toward it as she believes she can reach. (pair.stet, exam.stet)
 - **Habits stay with the mind, and strength with the body.** A swap puts each mind in the other
-  body, and changes neither habit. Every landing is worked out from the habit of the mind and the
-  legs of the body that made the jump. Whichever way she jumps, she goes wrong by the difference
-  between them, to within 3 cm along and across, unless a wall or an obstacle stops her.
+  body, and changes neither habit. A jump goes wrong by the difference between her habit and the
+  legs that she's using, to within 3 cm along and across, unless a wall or an obstacle stops her.
   (pair.stet, exam.stet, legs.stet)
 - **The report has exactly one entry for each jump, in order.** A jump adds one at the end, and a
   run or a swap adds none. The list for a pupil's plots and grade has all of her jumps, in order,
-  and none of the other's. Drawing those lists is only tested. (exam.stet, report.stet)
-- **A jump's result is "Hit the wall" exactly when a wall stopped it,** and that's always a fall.
-  The two lengths that the plots are given are the same wherever in the gym she makes that jump, so
-  no wall or obstacle changes them. Drawing them, and the words of the coach and the pupils, are
-  only tested. (pair.stet, exam.stet, words.stet)
-- **Nobody gets past an obstacle without clearing it,** by the heights above, and no run ever
-  changes her side of one. Whether she clears it depends only on her flight and her body.
-  (obstacle.stet, pair.stet, exam.stet)
+  and none of the other's. (exam.stet, report.stet)
+- **A jump's Result is "Hit the wall" exactly when a wall stopped it,** and that's always a fall.
+  No wall or obstacle changes how far she meant to go, or how far she would have gone. (pair.stet,
+  exam.stet, words.stet)
+- **Nobody gets past an obstacle without clearing it,** by the heights above, and no run takes her
+  past one. Whether she clears it depends only on her flight and her body. (obstacle.stet,
+  pair.stet, exam.stet)
 - **The first obstacle that she fails stops her, and no other does.** She comes down where her line
-  crosses it, and how far out she was is rounded up to a centimeter. That's always a fall, wins no
-  star, and teaches her as any jump does. Its Result names the hurdle or the banner, and no other
-  jump's does. (obstacle.stet, pair.stet, exam.stet, words.stet)
-- **A game keeps the course that it began with,** and a saved one is played back on the course that
-  its number gives. With no number, that's the ordinary test. (exam.stet, history.stet,
-  sports_day.stet)
-- **A link's number picks the course that typing it would,** or else is refused. Finding it in the
-  address, and handing that choice to the game, are only tested. (choice.stet)
-- **A run goes as far along its line as her piece allows,** in fortieths of its length, each to
-  within a centimeter along and across the gym. That's so in any direction and on any piece.
-  (course.stet, spot.stet, exam.stet)
+  crosses it, if that's inside the gym. How far too low or high she was is rounded up to a
+  centimeter. It's always a fall, wins no star, and teaches her as any jump does. Its Result names
+  the hurdle or the banner, and no other jump's does. (obstacle.stet, pair.stet, exam.stet,
+  words.stet)
+- **A run goes as far along its line as her piece allows,** in steps of a fortieth of its length,
+  give or take a centimeter. That line leads to where a jump would have come down with no obstacles,
+  so a run is misjudged too. (course.stet, spot.stet, exam.stet)
 - **They swap at the start of each round and at each landing on a purple mat, and at no other
   time.** The six crossings come in order, and only landing on the finish ends one. (exam.stet)
-- **Practice never makes her habit worse for the legs that she's using.** Each landing brings a
-  wrong habit a fifth of the way to them, give or take rounding, and never past them. Rounding can
-  still add a centimeter to a miss. Once the habit fits, she goes exactly the way that she means to,
-  unless a wall, an obstacle or the edge of a run stops her. (legs.stet)
-- **Between moves, the runner is always on a piece of this round's apparatus.** She stays where she
-  lands, and after a fall she's back where she took off. All of a piece's top holds her, and nothing
-  more than 8 cm past an edge does. (exam.stet, course.stet)
-- **Each hoop gives each runner one star,** the first time that she lands in it. A tally counts the
-  stars and falls in its list. A+, A and B take 8, 4 and 0 marks, and more stars or fewer falls
-  never lower a grade. (exam.stet, report.stet)
-- **Playing back a saved game takes every saved turn, once and in order.** That the page saves the
-  right turns, and reads them back, is only tested. (history.stet)
-- **No handler or link calls `game.start_over` without a yes from a dialog.** That doesn't stop
-  other code in game.stet from erasing the game, and it rests on Stet's experimental model of pages.
-  (app.stet)
+- **Practice never makes her habit worse for the legs that she's using.** Each jump closes a fifth
+  of the gap, give or take rounding, and never overshoots. Rounding can still add a centimeter to a
+  miss. Once the habit fits, she goes exactly where she means to, unless a wall, an obstacle or the
+  edge of a run stops her. (legs.stet, pair.stet)
+- **Between moves, the runner is always on a piece.** She stays where she lands, and after a fall
+  she's back where she took off. All of a piece's top holds her, and nothing more than 8 cm past an
+  edge does. (exam.stet, course.stet)
+- **Each hoop has one star in each crossing,** for the first landing in it. A swap on a purple mat
+  doesn't bring it back. (exam.stet)
+- **A grade goes by stars less falls.** An A+ takes 8, an A 4 and a B 0, and more stars or fewer
+  falls never lower a grade. (report.stet)
+- **No move changes a game's course.** A saved game is played back on the course that its number
+  gives, or on the ordinary test if it has none. Every saved turn is taken, once and in order.
+  (exam.stet, history.stet, sports_day.stet)
+- **A link's number is read just as a typed one is,** and a bad one is never taken for the ordinary
+  test. Finding it in the address, and handing that choice to the game, are only tested.
+  (choice.stet)
+- **Starting over needs a yes from a dialog,** whether a button or a link asks for it. This rests on
+  Stet's experimental model of pages. It's only tested that nothing else erases a game or changes
+  its course, such as a link that you've said no to. (app.stet)
 
 That no piece reaches a wall, and no obstacle crosses a piece, is checked whenever a layout is made,
 and the proofs rest on that check. The tests make all 999 courses.
 
-The claims share some geometry with the code, so a slip there would leave them true. It's only
-tested, along with the rest of these:
+These are only tested. The proofs take the first three on trust, and could miss a slip there.
 
-- Adding and measuring ways.
+- Adding and measuring distances.
+- That each round is played on its own layout.
+- Where along a wall she comes down, and where a run heads if it would have ended beyond one.
 - That a toehold on an edge counts, and that each piece is drawn at the place and size that the
   rules give it.
 - The line between a C and a D.
@@ -195,6 +195,7 @@ tested, along with the rest of these:
   height that the rules give her, and that obstacles are drawn in their places and cover no piece.
 - That a banner hangs from the ceiling, with nothing but its shadow below.
 - Choosing a course, and refusing other entries.
+- What the coach and the pupils say.
 - Opening a link, in a new tab or over a game, and that a copied one names the card's course and
   nothing else. The tests use a stand-in for a browser that won't copy. That the link is then
   selected, ready for Ctrl+C, was checked by hand.
