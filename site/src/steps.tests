@@ -29,6 +29,14 @@ pub fn begin_course(typed: Str) -> BrowserTab {
   tab
 }
 
+pub fn open_phone(width: Int, height: Int, address: Str = "/") -> BrowserTab {
+  tab = open_blank_tab()
+  tab.add_touch_screen()
+  tab.resize(width, height)
+  tab.visit(address)
+  tab
+}
+
 // Opens the page in a tab that has this game saved.
 pub fn resume(saved: History) -> BrowserTab {
   tab = open_blank_tab()
@@ -81,13 +89,18 @@ pub fn attributes(tab: BrowserTab, selector: Str, names: [Str]) -> Text {
 // Where the lanky body stands in the picture.
 pub fn feet(tab: BrowserTab) -> Text { attributes(tab, ".figure.lanky .shadow", ["cx", "cy"]) }
 
+// The left, top, width and height of what the svg shows, in its own units.
+pub fn view_box(tab: BrowserTab, svg: Str) -> List<F64> {
+  attributes(tab, svg, ["viewBox"]).split(' ').list().filter_map(word => word.to_float())
+}
+
 // Measures each shape on the screen, and gives its left, top, width and height in the svg's units.
 pub fn measure(tab: BrowserTab, svg: Str, shapes: Str) -> List<List<Int>> {
   frame = tab.bounding_box(css(svg))
-  view_box = attributes(tab, svg, ["viewBox"]).split(' ').list().filter_map(word => word.to_float())
-  unit = view_box[2] / frame.width
+  shown = view_box(tab, svg)
+  unit = shown[2] / frame.width
   tab.bounding_boxes(css("{svg} {shapes}")).map(box => {
-    (left, top) = (view_box[0] + (box.x - frame.x) * unit, view_box[1] + (box.y - frame.y) * unit)
+    (left, top) = (shown[0] + (box.x - frame.x) * unit, shown[1] + (box.y - frame.y) * unit)
     [left, top, box.width * unit, box.height * unit].map(size => size.round().to_int_clamped())
   })
 }

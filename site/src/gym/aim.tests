@@ -1,7 +1,9 @@
 import json
 import test_tabs { BrowserTab, css, wait }
 import ../rules/history { History, Turn }
-import ../steps { attributes, begin, click, feet, gym, hover, resume, send, settle }
+import ../rules/spot { Spot }
+import ../steps { attributes, begin, click, feet, gym, hover, open_phone, resume, send, settle }
+import ../steps { view_box }
 
 with test_tabs
 
@@ -93,7 +95,7 @@ fn moves_made(tab: BrowserTab) -> List<Turn> {
 type Device = mouse | finger
 
 // Presses whatever is at this pixel of the page.
-fn press_at(tab: BrowserTab, at: Point, device: Device) {
+fn press_at(tab: BrowserTab, at: Point, device: Device, held: Duration = 0ms) {
   front = if tab.count(css("dialog")) == 0 { css("html") } else { css("dialog") }
   corner = tab.bounding_box(front)
   (x, y) = (at.x - corner.x, at.y - corner.y)
@@ -101,10 +103,12 @@ fn press_at(tab: BrowserTab, at: Point, device: Device) {
     :mouse => {
       tab.point_at(front, x, y)
       tab.pointer_down()
+      wait(held)
       tab.pointer_up()
     }
     :finger => {
       tab.finger_down(front, x, y)
+      wait(held)
       tab.finger_up()
     }
   }
@@ -148,6 +152,27 @@ test "whatever is double-clicked, the second half moves nobody, but a later clic
   expect moves_made(tab) == moves
   press_at(tab, at, device)
   expect moves_made(tab).size == moves.size + 1
+}
+
+// The pixel of the page that shows this spot now.
+fn pixel_of(tab: BrowserTab, spot: Spot) -> Point {
+  (box, view) = (tab.bounding_box(gym()), view_box(tab, "#gym"))
+  Point { x: box.x, y: box.y }
+    + (picture.project(spot) - Point { x: view[0] }) * (box.width / view[2])
+}
+
+test "a double tap that begins just before the swap ends makes one run" {
+  device = each(Device.finger, Device.mouse)
+  tab = open_phone(390, 844)
+  tab.tap("Swap bodies")
+  wait(1300ms)
+  at = pixel_of(tab, Spot { x: 305, y: 340 })
+  press_at(tab, at, device, held: 130ms)
+  wait(240ms)
+  press_at(tab, at, device, held: 130ms)
+  settle()
+  expect moves_made(tab) == [:pointed(305, 340)]
+  expect tab.texts(css(".coach header span")) == ["0 stars, 0 falls"]
 }
 
 test "a click that came while she was in the air can be tried again at once" {
