@@ -1,6 +1,8 @@
 import json
+import random
 import test_tabs { BrowserTab, css, wait }
 import ../rules/history { History, Turn }
+import ../rules/players
 import ../rules/spot { Spot }
 import ../steps { attributes, begin, click, feet, gym, hover, open_phone, resume, send, settle }
 import ../steps { view_box }
@@ -96,6 +98,12 @@ type Device = mouse | finger
 
 // Presses whatever is at this pixel of the page.
 fn press_at(tab: BrowserTab, at: Point, device: Device, held: Duration = 0ms) {
+  put_down(tab, at, device)
+  wait(held)
+  lift(tab, device)
+}
+
+fn put_down(tab: BrowserTab, at: Point, device: Device) {
   front = if tab.count(css("dialog")) == 0 { css("html") } else { css("dialog") }
   corner = tab.bounding_box(front)
   (x, y) = (at.x - corner.x, at.y - corner.y)
@@ -103,14 +111,15 @@ fn press_at(tab: BrowserTab, at: Point, device: Device, held: Duration = 0ms) {
     :mouse => {
       tab.point_at(front, x, y)
       tab.pointer_down()
-      wait(held)
-      tab.pointer_up()
     }
-    :finger => {
-      tab.finger_down(front, x, y)
-      wait(held)
-      tab.finger_up()
-    }
+    :finger => tab.finger_down(front, x, y)
+  }
+}
+
+fn lift(tab: BrowserTab, device: Device) {
+  match device {
+    :mouse => tab.pointer_up()
+    :finger => tab.finger_up()
   }
 }
 
@@ -173,6 +182,80 @@ test "a double tap that begins just before the swap ends makes one run" {
   settle()
   expect moves_made(tab) == [:pointed(305, 340)]
   expect tab.texts(css(".coach header span")) == ["0 stars, 0 falls"]
+}
+
+test "whenever a double tap begins as the swap ends, it makes one move at most" {
+  set_time_limit(120s)
+  (device, tenths) = (each(Device.finger, Device.mouse), each(8..=21))
+  tab = open_phone(390, 844)
+  tab.set_frame_rate(10)
+  tab.tap("Swap bodies")
+  wait(100ms * tenths)
+  at = pixel_of(tab, Spot { x: 305, y: 340 })
+  press_at(tab, at, device, held: 130ms)
+  if tenths == 21 { expect moves_made(tab) == [:pointed(305, 340)] }
+  wait(240ms)
+  press_at(tab, at, device, held: 130ms)
+
+  // The swap takes 1.4 s, so from 1 s on she's ready by the time that the second half lifts.
+  expect (if tenths < 10 { 0 } else { 1 }) <= moves_made(tab).size <= 1
+}
+
+// Most presses come back to the place of one of the last two. The rest ask for a step or a jump.
+fn next_place(tab: BrowserTab, earlier: [Point], edit dice: random.Rng) -> Point {
+  if earlier.size >= 2 and dice.below(5) < 3 {
+    return earlier[earlier.size - 1 - dice.below(2)] + Point { x: F64(dice.below(7) - 3) }
+  }
+
+  exam = json.decode<History>(tab.stored(:tab, "history") else "").replay()
+  step = Spot { x: dice.below(81) - 40, y: dice.below(81) - 40 }
+  pixel_of(tab, if dice.below(6) == 0 { players.next_point(exam) } else { exam.place.plus(step) })
+}
+
+test "in a flurry, a press moves her if she's ready, unless one just there and just now has" {
+  set_time_limit(120s)
+  device = each(Device.finger, Device.mouse)
+  var dice = random.new(each(0..3))
+  tab = begin()
+  tab.set_frame_rate(20)
+  var now = 0ms, places = List<Point>(), movers = List<(Duration, Point)>(), doubles = 0
+  for _ in 0..60 {
+    at = next_place(tab, places, edit dice)
+    places.push(at)
+    is_double = movers.any(((then, place)) => {
+      now - then <= 500ms and (at.x - place.x).hypot(at.y - place.y) <= 30.0
+    })
+
+    // No two presses are exactly half a second apart.
+    (held, pause) = (60ms * dice.below(4), 60ms * (1 + dice.below(4)))
+    put_down(tab, at, device)
+    wait(held)
+    should_move = not is_double and tab.count(css(".reticle")) == 1
+    lift(tab, device)
+    if should_move { movers.push((now, at)) }
+    if is_double { doubles += 1 }
+    expect moves_made(tab).size == movers.size
+    wait(pause)
+    now += held + pause
+  }
+
+  expect movers.size >= 5 and doubles >= 2
+}
+
+test "a press that was taken back can be tried again at once" {
+  tab = begin()
+  if each(true, false) {
+    tab.finger_down(gym(), 430.0, 469.0)
+    tab.cancel_touch()
+  } else {
+    hover(tab, 430, 340)
+    tab.pointer_down()
+    tab.point_at(gym(), 430.0, -20.0)
+    tab.pointer_up()
+  }
+
+  send(tab, 430, 340)
+  expect moves_made(tab) == [:pointed(430, 340)]
 }
 
 test "a click that came while she was in the air can be tried again at once" {
