@@ -18,8 +18,10 @@ tried only in Chromium.
 
 - **Click** to jump. Click on the piece that she's standing on to run there. With a finger, slide to
   aim and lift to go. With the keyboard, the arrows aim (finely with Shift), and Enter or Space goes.
-  A double click or a double tap makes one move at most, and none if it closes a dialog. With two
-  fingers down, the later one aims.
+  With two fingers down, the later one aims.
+- **A double click or a double tap** makes one move at most, whenever she becomes ready, and none if
+  it closes a dialog. That's two presses that go down within half a second and 30 px of each other.
+  A press in the gym that made no move may be tried again at once.
 - **Stay off the floor,** and land in the hoops for stars. A star earns a mark and a fall loses one.
   After a fall, she goes back to where she took off. An A+ takes 8 marks, an A 4, a B 0 and a C -5.
   Anything lower is a D.

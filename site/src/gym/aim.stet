@@ -2,7 +2,7 @@
 import storage
 import ../game
 import ./camera
-import ./double_click
+import ./double_click { Press }
 import ./picture { Point }
 
 // These are in the picture's units.
@@ -14,7 +14,9 @@ const first_key_aim = 200.0
 var pointer: Point? = none
 
 // The mouse or the finger that's down. She goes when it lifts, so a finger can aim first.
-var pressed_id: Int? = none
+data Hold { id: Int, press: Press }
+
+var current_hold: Hold? = none
 
 live preference = storage.slot("shows-landing", false, area: :tab)
 pub live shows_landing = @preference.value
@@ -24,7 +26,7 @@ pub live spot = @pointer.map(point => (point + Point { x: camera.left }).on_floo
 pub fn show_landing(is_shown: Bool) { @preference.set(is_shown) }
 
 // While one pointer is aiming, no other can move the aim or take it away.
-fn is_bystander(event: PointerEvent) -> Bool { @pressed_id is some(id) and id != event.id }
+fn is_bystander(event: PointerEvent) -> Bool { @current_hold is some(hold) and hold.id != event.id }
 
 pub fn follow(event: PointerEvent) {
   if is_bystander(event) { return }
@@ -34,23 +36,24 @@ pub fn follow(event: PointerEvent) {
 }
 
 pub fn press(event: PointerEvent) {
-  if event.button != 0 or double_click.is_second_half { return }
-
-  // Someone who has pressed before she's ready may try again at once.
-  if not game.is_listening { double_click.forget() }
-  @pressed_id = event.id
+  down = Press { x: event.client_x, y: event.client_y, time: Clock.monotonic() }
+  if event.button != 0 or double_click.is_second_half(down) { return }
+  @current_hold = Hold { id: event.id, press: down }
   follow(event)
 }
 
 pub fn release(event: PointerEvent) {
-  if @pressed_id != event.id { return }
+  if is_bystander(event) { return }
+  hold = @current_hold.take() else return
   follow(event)
+
+  // She may have become ready while it was down, so only now is it known whether it counts.
+  if game.is_listening and @spot is not none { double_click.note(hold.press) }
   go()
-  @pressed_id = none
 }
 
 pub fn cancel(event: PointerEvent) {
-  if not is_bystander(event) { (@pointer, @pressed_id) = (none, none) }
+  if not is_bystander(event) { (@pointer, @current_hold) = (none, none) }
 }
 
 pub fn press_key(event: KeyEvent) {

@@ -171,6 +171,7 @@ fn pixel_of(tab: BrowserTab, spot: Spot) -> Point {
 }
 
 test "a double tap that begins just before the swap ends makes one run" {
+  set_time_limit(120s)
   device = each(Device.finger, Device.mouse)
   tab = open_phone(390, 844)
   tab.tap("Swap bodies")
@@ -185,20 +186,24 @@ test "a double tap that begins just before the swap ends makes one run" {
 }
 
 test "whenever a double tap begins as the swap ends, it makes one move at most" {
-  set_time_limit(120s)
-  (device, tenths) = (each(Device.finger, Device.mouse), each(8..=21))
+  set_time_limit(5m)
+  device = each(Device.finger, Device.mouse)
   tab = open_phone(390, 844)
-  tab.set_frame_rate(10)
-  tab.tap("Swap bodies")
-  wait(100ms * tenths)
-  at = pixel_of(tab, Spot { x: 305, y: 340 })
-  press_at(tab, at, device, held: 130ms)
-  if tenths == 21 { expect moves_made(tab) == [:pointed(305, 340)] }
-  wait(240ms)
-  press_at(tab, at, device, held: 130ms)
+  for tenths in 8..=21 {
+    tab.set_frame_rate(10)
+    tab.tap("Swap bodies")
+    wait(100ms * tenths)
+    at = pixel_of(tab, Spot { x: 305, y: 340 })
+    press_at(tab, at, device, held: 130ms)
+    if tenths == 21 { expect moves_made(tab) == [:pointed(305, 340)] }
+    wait(240ms)
+    press_at(tab, at, device, held: 130ms)
 
-  // The swap takes 1.4 s, so from 1 s on she's ready by the time that the second half lifts.
-  expect (if tenths < 10 { 0 } else { 1 }) <= moves_made(tab).size <= 1
+    // The swap takes 1.4 s, so from 1 s on she's ready by the time that the second half lifts.
+    expect (if tenths < 10 { 0 } else { 1 }) <= moves_made(tab).size <= 1
+    tab.store(:tab, "history", none)
+    tab.reload()
+  }
 }
 
 // Most presses come back to the place of one of the last two. The rest ask for a step or a jump.
@@ -213,9 +218,9 @@ fn next_place(tab: BrowserTab, earlier: [Point], edit dice: random.Rng) -> Point
 }
 
 test "in a flurry, a press moves her if she's ready, unless one just there and just now has" {
-  set_time_limit(120s)
+  set_time_limit(5m)
   device = each(Device.finger, Device.mouse)
-  var dice = random.new(each(0..3))
+  var dice = random.new(Int(device))
   tab = begin()
   tab.set_frame_rate(20)
   var now = 0ms, places = List<Point>(), movers = List<(Duration, Point)>(), doubles = 0

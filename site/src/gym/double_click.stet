@@ -5,30 +5,31 @@ import browser
 const longest_pause = 500ms
 const longest_slip = 30.0
 
-data Press { x: F64, y: F64, time: MonotonicTime }
+// Where in the window a pointer went down, and when.
+pub data Press { x: F64, y: F64, time: MonotonicTime }
 
-var first_half: Press? = none
+// The recent presses that have done something. One that came to nothing may be tried again at once.
+var first_halves = List<Press>()
 
-// This is about the latest press.
-pub var is_second_half = false
-
-// The first half may close a dialog, and leave the second to fall on the gym. So this hears every
-// press in the window, before any handler does.
-task hear_presses {
+// A press outside the gym may close a dialog, and leave its second half to fall on the gym.
+task hear_other_presses {
   window.on_pointerdown(
-    event => if event.button == 0 { note(event.client_x, event.client_y) },
+    event => if event.button == 0 and event.target_element?.closest("#gym") is none {
+      note(Press { x: event.client_x, y: event.client_y, time: Clock.monotonic() })
+    },
     capture: true,
   )
   await until false
 }
 
-fn note(x: F64, y: F64) {
-  time = Clock.monotonic()
-  @is_second_half = @first_half is some(first)
-    and time - first.time <= longest_pause
-    and (x - first.x).hypot(y - first.y) <= longest_slip
-  if not @is_second_half { @first_half = Press { x, y, time } }
+pub fn note(press: Press) {
+  @first_halves.retain(first => press.time - first.time <= longest_pause)
+  @first_halves.push(press)
 }
 
-// The next press then stands by itself.
-pub fn forget() { @first_half = none }
+pub fn is_second_half(press: Press) -> Bool {
+  @first_halves.any(first => {
+    press.time - first.time <= longest_pause
+      and (press.x - first.x).hypot(press.y - first.y) <= longest_slip
+  })
+}
