@@ -1,6 +1,9 @@
 import test_tabs { BrowserTab, css }
+import ../rules/course { Kind }
 import ../rules/history { History, Turn }
-import ../steps { begin, feet, hover, resume, send, settle }
+import ../rules/players { play_until_on }
+import ../steps { begin, feet, gym, hover, measure, resume, send, settle }
+import ./picture
 
 with test_tabs
 
@@ -45,4 +48,65 @@ test "a saved jump toward the side of her piece plays back as the fall that it w
   expect tab.texts(css(".pip .tally")) == ["8 jumps, 2 stars, 1 fall"]
   expect tab.texts(css("tbody tr"))[7].starts_with("8 Pip Greta’s legs 1.00 m 1.07 m ")
   expect tab.texts(css("tbody tr"))[7].ends_with(" Fell on the floor")
+}
+
+// Her crossing ends on the finish, so she never has a move to make from there.
+const kinds_stood_on: List<Kind> = Kind.all.filter(kind => kind != :finish)
+
+test "all that's drawn of her own piece is a run, down to its foot, and what's around is a jump" {
+  set_time_limit(120s)
+  kind = kinds_stood_on[each(0..kinds_stood_on.size)]
+  game = play_until_on(kind)
+  tab = resume(game.history)
+  settle()
+
+  // The shapes that are painted in are its top and its side, and not its shadow or its legs.
+  (center, label) = (picture.project(game.exam.footing.center), css(".reticle"))
+  shapes = measure(tab, "#gym", "[transform='translate({center.svg()})'].piece [fill]")
+  foot = F64(shapes.map(box => box[1] + box[3]).max() else panic("it's drawn"))
+  half_width = F64(shapes.map(box => box[2]).max() else panic("it's drawn")) / 2.0
+  half_depth = F64(kind.depth) * 0.3
+
+  // Six tenths of the way out, a round piece's outline has risen by a fifth of its half depth.
+  for share in [-0.6, 0.0, 0.6] {
+    rise = if kind.is_round and share != 0.0 { half_depth / 5.0 } else { 0.0 }
+    (x, outline) = (center.x + half_width * share, foot - rise)
+    for y in [center.y, (center.y + half_depth - rise + outline) / 2.0, outline - 2.0] {
+      tab.point_at(gym(), x, y)
+      expect tab.texts(label) == ["Run"]
+    }
+
+    tab.point_at(gym(), x, outline + (if kind == :hoop { 7.0 } else { 3.0 }))
+    expect tab.texts(label) != ["Run"] and tab.count(label) == 1
+  }
+
+  for x in [center.x - half_width - 3.0, center.x + half_width + 3.0] {
+    tab.point_at(gym(), x, center.y + half_depth + 9.0)
+    expect tab.texts(label) != ["Run"] and tab.count(label) == 1
+  }
+
+  tab.finger_down(gym(), center.x, foot - 2.0)
+  tab.finger_up()
+  settle()
+  tab.click("Report card")
+  expect tab.count(css(".landing")) == game.exam.entries.size
+}
+
+test "the keys can point at the side of her piece too" {
+  tab = begin()
+  hover(tab, 270, 440)
+  for label in ["Run", "Run", "Run", "Run", "Jump 1.50 m"] {
+    tab.press("down")
+    expect tab.texts(css(".reticle")) == [label]
+  }
+
+  tab.press("up")
+  tab.press("enter")
+  settle()
+  expect tab.stored(:tab, "history")?.contains(`"called_next",{"pointed":[270,460]}]`) == true
+}
+
+test "another piece's side is floor" {
+  tab = begin()
+  expect label_at(tab, 450, 440) == "Jump 2.06 m"
 }

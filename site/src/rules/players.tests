@@ -1,6 +1,6 @@
 // A practiced player, a clumsy one and a wild one, for tests that have to get across the gym.
 import random
-import ./course { CourseNumber, Piece }
+import ./course { CourseNumber, Kind, Piece }
 import ./exam { Exam }
 import ./fairness
 import ./history { History }
@@ -81,6 +81,16 @@ pub fn play_clumsily(crossings: Int) -> Playthrough {
         goes_back = false
       }
     }
+  }
+
+  game
+}
+
+// The ordinary test, until someone first stands on a piece of this kind.
+pub fn play_until_on(kind: Kind) -> Playthrough {
+  var game = Playthrough {}
+  while game.exam.phase != :crossing or game.exam.footing.kind != kind {
+    if game.exam.phase == :crossing { game.point(next_point(game.exam)) } else { game.call_next() }
   }
 
   game
