@@ -19,6 +19,10 @@ tried only in Chromium.
 - **Click** to jump. Click on the piece that she's standing on to run there. With a finger, slide to
   aim and lift to go. With the keyboard, the arrows aim (finely with Shift), and Enter or Space goes.
   With two fingers down, the later one aims.
+- **Her own piece's side counts as the piece.** Pointing at it is a run toward the nearest spot on
+  its top, where the target then shows. Within 8 cm of the top, where her toes would hold, she runs
+  toward the very spot. Shadows, a bench's legs and other pieces' sides are floor, and wherever
+  another piece shows it's a jump.
 - **A double click or a double tap** makes one move at most, whenever she becomes ready, and none if
   it closes a dialog. That's two presses that go down within half a second and 30 px of each other.
   A press in the gym that made no move may be tried again at once.
@@ -126,7 +130,7 @@ a solid orange line and a banner a dashed blue one.
 The rules below are proved for every game. The proofs cover how a move is worked out and recorded.
 Turning your click into a spot, saving, and showing the results are only tested. Nor is it proved
 that the page never stops with an error. The claims are in site/src/rules, apart from those in
-words.stet and app.stet.
+words.stet, app.stet and gym/sides.stet.
 
 - **A pupil's aim is adjusted only from her own jumps.** Her habit is the one that she began with,
   changed by each of her jumps in turn, and by nothing that the other pupil does. She means to land
@@ -161,6 +165,9 @@ words.stet and app.stet.
 - **Between moves, the runner is always on a piece.** She stays where she lands, and after a fall
   she's back where she took off. All of a piece's top holds her, and nothing more than 8 cm past an
   edge does. (exam.stet, course.stet)
+- **Pointing at her own piece is never a jump.** Wherever its top or side is found in the picture,
+  the spot that's aimed at is one that she runs to, and no other aim is changed. Finding it there,
+  and that the spot is the nearest, are only tested. (gym/sides.stet, course.stet, exam.stet)
 - **Each hoop has one star in each crossing,** for the first landing in it. A swap on a purple mat
   doesn't bring it back. (exam.stet)
 - **A grade goes by stars less falls.** An A+ takes 8, an A 4 and a B 0, and more stars or fewer
@@ -192,7 +199,8 @@ These are only tested. The proofs take the first three on trust, and could miss 
 - That every course is fair. On each one, a player who is always 10 cm off wins all 18 stars with no
   fall, pointing only at what the narrowest window shows. From every piece, in both bodies and at
   three stages of learning, she can run up from its rim and jump on, for each of twelve directions
-  of slip. Those are samples of the habits, spots and slips, and not all of them.
+  of slip. Where the usual jump would mean pointing at her own piece's side, there's another that's
+  as safe. Those are samples of the habits, spots and slips, and not all of them.
 - That hits agree with a model that follows her a centimeter at a time, that she's drawn at the
   height that the rules give her, and that obstacles are drawn in their places and cover no piece.
 - That a banner hangs from the ceiling, with nothing but its shadow below.

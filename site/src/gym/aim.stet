@@ -4,6 +4,7 @@ import ../game
 import ./camera
 import ./double_click { Press }
 import ./picture { Point }
+import ./sides { spot_meant }
 
 // These are in the picture's units.
 const key_step = 10.0
@@ -21,7 +22,9 @@ var current_hold: Hold? = none
 live preference = storage.slot("shows-landing", false, area: :tab)
 pub live shows_landing = @preference.value
 
-pub live spot = @pointer.map(point => (point + Point { x: camera.left }).on_floor())
+pub live spot = @pointer.map(point => {
+  spot_meant(point + Point { x: camera.left }, game.exam.layout(), game.exam.footing)
+})
 
 pub fn show_landing(is_shown: Bool) { @preference.set(is_shown) }
 

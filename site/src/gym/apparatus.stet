@@ -1,17 +1,19 @@
 // Each piece's top is drawn exactly where it can be landed on, and its side hangs below that.
 import ../rules/course { Kind, Piece }
 import ./picture { foreshortening, project }
+import ./sides { corner_radius, rim_width, side_height }
+import ./sides { stack_border, stack_flare, stack_height, stack_inset }
 
-data Paint { top: Literal, side: Literal, height: F64 }
+data Paint { top: Literal, side: Literal }
 
 table paint_of(kind: Kind) -> Paint {
-  :start or :finish => Paint { top: "#5b6b9e", side: "#404d78", height: 14.0 }
-  :mat              => Paint { top: "#4f9be0", side: "#3373b3", height: 16.0 }
-  :bench            => Paint { top: "#b9733a", side: "#8a5026", height: 10.0 }
-  :vault            => Paint { top: "#a1513c", side: "#7a3929", height: 12.0 }
-  :drum             => Paint { top: "#f0785a", side: "#c4523a", height: 28.0 }
-  :hoop             => Paint { top: "#fff3c9", side: "#e0433f", height: 0.0 }
-  :charged          => Paint { top: "#8a63e8", side: "#6142b5", height: 16.0 }
+  :start or :finish => Paint { top: "#5b6b9e", side: "#404d78" }
+  :mat              => Paint { top: "#4f9be0", side: "#3373b3" }
+  :bench            => Paint { top: "#b9733a", side: "#8a5026" }
+  :vault            => Paint { top: "#a1513c", side: "#7a3929" }
+  :drum             => Paint { top: "#f0785a", side: "#c4523a" }
+  :hoop             => Paint { top: "#fff3c9", side: "#e0433f" }
+  :charged          => Paint { top: "#8a63e8", side: "#6142b5" }
 }
 
 pub view Apparatus(piece: Piece, has_star: Bool) {
@@ -27,8 +29,8 @@ pub view Apparatus(piece: Piece, has_star: Bool) {
     }
     match piece.kind {
       :hoop => <Hoop rx={@rx} ry={@ry} paint={@paint}/>
-      :drum | :charged => <Disc rx={@rx} ry={@ry} paint={@paint}/>
-      else => <Slab rx={@rx} ry={@ry} paint={@paint}/>
+      :drum | :charged => <Disc rx={@rx} ry={@ry} height={side_height(piece.kind)} paint={@paint}/>
+      else => <Slab rx={@rx} ry={@ry} height={side_height(piece.kind)} paint={@paint}/>
     }
     match piece.kind {
       :start => <text class="lettering" y="74">"START"</text>
@@ -42,26 +44,40 @@ pub view Apparatus(piece: Piece, has_star: Bool) {
   </g>
 }
 
-view Slab(rx: F64, ry: F64, paint: Paint) {
+view Slab(rx: F64, ry: F64, height: F64, paint: Paint) {
   <g transform="translate({-rx} {-ry})">
-    <rect class="shadow" x="6" y={paint.height + 6.0} width={rx * 2.0} height={ry * 2.0} rx="12"/>
-    <rect width={rx * 2.0} height={ry * 2.0 + paint.height} rx="10" fill={paint.side}/>
-    <rect class="top" width={rx * 2.0} height={ry * 2.0} rx="10" fill={paint.top}/>
+    <rect class="shadow" x="6" y={height + 6.0} width={rx * 2.0} height={ry * 2.0} rx="12"/>
+    <rect width={rx * 2.0} height={ry * 2.0 + height} rx={corner_radius} fill={paint.side}/>
+    <rect class="top" width={rx * 2.0} height={ry * 2.0} rx={corner_radius} fill={paint.top}/>
     <rect class="stitches" x="8" y="7" width={rx * 2.0 - 16.0} height={ry * 2.0 - 14.0} rx="6"/>
   </g>
 }
 
-view Disc(rx: F64, ry: F64, paint: Paint) {
-  <ellipse class="shadow" cx="6" cy={paint.height + 6.0} rx={rx} ry={ry}/>
-  <path d="M{-rx} 0v{paint.height}a{rx} {ry} 0 0 0 {rx * 2.0} 0V0z" fill={paint.side}/>
+view Disc(rx: F64, ry: F64, height: F64, paint: Paint) {
+  <ellipse class="shadow" cx="6" cy={height + 6.0} rx={rx} ry={ry}/>
+  <path d="M{-rx} 0v{height}a{rx} {ry} 0 0 0 {rx * 2.0} 0V0z" fill={paint.side}/>
   <ellipse class="top" rx={rx} ry={ry} fill={paint.top}/>
   <ellipse class="stitches" rx={rx - 9.0} ry={ry - 7.0}/>
 }
 
 view Hoop(rx: F64, ry: F64, paint: Paint) {
   <ellipse class="shadow" cx="2" cy="5" rx={rx + 3.0} ry={ry + 2.0}/>
-  <ellipse class="top" rx={rx} ry={ry} fill={paint.top} stroke={paint.side} stroke-width="7"/>
-  <ellipse rx={rx} ry={ry} fill="none" stroke="#fff" stroke-width="7" stroke-dasharray="9 26"/>
+  <ellipse
+    class="top"
+    rx={rx}
+    ry={ry}
+    fill={paint.top}
+    stroke={paint.side}
+    stroke-width={rim_width}
+  />
+  <ellipse
+    rx={rx}
+    ry={ry}
+    fill="none"
+    stroke="#fff"
+    stroke-width={rim_width}
+    stroke-dasharray="9 26"
+  />
 }
 
 view BenchLegs(rx: F64, ry: F64) {
@@ -70,12 +86,14 @@ view BenchLegs(rx: F64, ry: F64) {
 }
 
 view VaultStack(rx: F64, ry: F64) {
+  (head, foot) = (rx - stack_inset, rx - stack_inset + stack_flare)
+
   <rect class="shadow" x={-rx} width={rx * 2.0 + 14.0} height={ry + 58.0} rx="10"/>
   <path
-    d="M{3.0 - rx} {ry}l-8 52H{rx + 5.0}l-8-52z"
+    d="M{-head} {ry}H{head}L{foot} {ry + stack_height}H{-foot}z"
     fill="#d9a05e"
     stroke="#a9713a"
-    stroke-width="2"
+    stroke-width={stack_border}
   />
   <path d="M{-rx} {ry + 32.0}H{rx}" stroke="#a9713a" stroke-width="2"/>
   <path d="M-14 {ry + 22.0}h28m-28 20h28" stroke="#74411d" stroke-width="6" stroke-linecap="round"/>

@@ -1,9 +1,8 @@
 import test_tabs { BrowserTab, css }
-import ../rules/course { Kind }
 import ../rules/history { History, Turn }
 import ../rules/players { play_until_on }
+import ../rules/sports_day { course_for }
 import ../steps { begin, feet, gym, hover, measure, resume, send, settle }
-import ./picture
 
 with test_tabs
 
@@ -61,7 +60,7 @@ test "all that's drawn of her own piece is a run, down to its foot, and what's a
   settle()
 
   // The shapes that are painted in are its top and its side, and not its shadow or its legs.
-  (center, label) = (picture.project(game.exam.footing.center), css(".reticle"))
+  (center, label) = (project(game.exam.footing.center), css(".reticle"))
   shapes = measure(tab, "#gym", "[transform='translate({center.svg()})'].piece [fill]")
   foot = F64(shapes.map(box => box[1] + box[3]).max() else panic("it's drawn"))
   half_width = F64(shapes.map(box => box[2]).max() else panic("it's drawn")) / 2.0
@@ -109,4 +108,19 @@ test "the keys can point at the side of her piece too" {
 test "another piece's side is floor" {
   tab = begin()
   expect label_at(tab, 450, 440) == "Jump 2.06 m"
+}
+
+// On this course a hoop's rim is drawn over the foot of the box, and its toehold reaches higher.
+test "where another piece's top shows it's a jump, and where her own side shows it's a run" {
+  layout = course_for(105).returned
+  at = layout.pieces.find_where(
+    piece => piece.kind == :hoop and layout.pieces.any(box => {
+      box.kind == :vault and box.center.way_to(piece.center) == Spot { x: 42, y: 205 }
+    })
+  ) else panic("it has such a hoop")
+  (box, hoop) = (layout.pieces[at - 1], layout.pieces[at])
+  (on_rim, on_side) = (hoop.center.plus(Spot { y: -59 }), hoop.center.plus(Spot { y: -62 }))
+  expect spot_meant(project(on_rim), layout, box) == on_rim
+  expect hoop.holds(on_side)
+  expect spot_meant(project(on_side), layout, box) == box.center.plus(Spot { x: 42, y: 60 })
 }

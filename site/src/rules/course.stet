@@ -39,6 +39,44 @@ spec fn Kind.covers(self, x: Int, y: Int, border: Int) -> Bool {
   2 * x <= width and 2 * y <= depth
 }
 
+// The spot on its top that's nearest to this one, give or take rounding.
+pub fn Piece.nearest_on_top(self, spot: Spot) -> Spot {
+  claim @holds(result)
+
+  way = @center.way_to(spot)
+  (across, deep) = (@kind.width / 2, @kind.depth / 2)
+  if not @kind.is_round {
+    return @center.plus(Spot { x: way.x.clamp(-across, across), y: way.y.clamp(-deep, deep) })
+  }
+
+  // The distance is rounded up, so that the spot is never past the edge.
+  distance = (max(way.x * way.x + way.y * way.y, across * across) - 1).isqrt() + 1
+  drawn_in = way.scaled(across, distance)
+  prove way.x * way.x + way.y * way.y <= distance * distance
+  proof stays_in_circle(
+    way.x.abs(),
+    way.y.abs(),
+    drawn_in.x.abs(),
+    drawn_in.y.abs(),
+    across,
+    distance,
+  )
+  @center.plus(drawn_in)
+}
+
+// A way that's no longer than `distance` is scaled by `radius` over that, and rounded down.
+proof fn stays_in_circle(x: Int, y: Int, new_x: Int, new_y: Int, radius: Int, distance: Int) {
+  require distance > 0 and x * x + y * y <= distance * distance
+  require 0 <= new_x * distance <= x * radius and 0 <= new_y * distance <= y * radius
+  claim new_x * new_x + new_y * new_y <= radius * radius
+
+  prove (new_x * distance) * (new_x * distance) <= (x * radius) * (x * radius)
+  prove (new_y * distance) * (new_y * distance) <= (y * radius) * (y * radius)
+  prove (x * x + y * y) * (radius * radius) <= (distance * distance) * (radius * radius)
+  prove (new_x * new_x + new_y * new_y) * (distance * distance)
+    <= (radius * radius) * (distance * distance)
+}
+
 fn Piece.is_clear_of_walls(self) -> Bool {
   (across, deep) = (@kind.width / 2 + toehold, @kind.depth / 2 + toehold)
   across < @center.x < gym_length - across and deep < @center.y < gym_depth - deep

@@ -39,3 +39,18 @@ test "no pieces overlap" (round: Round) {
     }
   }
 }
+
+test "no spot of a top is nearer than the one that's found" (kind: Kind, x: i8, y: u8) {
+  (shape, spot) = (piece(kind, 1000, 300), Spot { x: 1000 + Int(x), y: 300 + Int(y) })
+  var least = Int.max_value()
+  for across in -kind.width / 2..=kind.width / 2 {
+    var deep = min(Int(y), kind.depth / 2)
+    while kind.is_round and 4 * (across * across + deep * deep) > kind.width * kind.width {
+      deep -= 1
+    }
+
+    least = min(least, spot.way_to(shape.center.plus(Spot { x: across, y: deep })).length())
+  }
+
+  expect (spot.way_to(shape.nearest_on_top(spot)).length() - least).abs() <= 2
+}

@@ -1,6 +1,9 @@
 // Every course can be crossed by a player whose pointing is 10 cm off. Its design says where to
-// take off and land, but only the game's own rules judge whether that works.
+// take off and land, but only the game's own rules judge whether that works, with each aim read as
+// the page reads it.
 import random { Rng }
+import ../gym/picture { project }
+import ../gym/sides { spot_meant }
 import ./course { CourseNumber, Layout, Piece, Round }
 import ./exam { Exam }
 import ./legs { Body }
@@ -45,14 +48,48 @@ fn point_for(hop: Hop, pair: Pair, body: Body, footing: Piece, place: Spot) -> S
   pointed
 }
 
-fn hop_from(footing: Piece, route: [Hop]) -> Hop {
-  route.first_where(hop => footing.holds(hop.takeoff)) else panic("there's no way on from here")
+// The spots of a piece, 6 cm apart, that leave room for a slip. The nearest to `wanted` come first.
+fn roomy_spots(piece: Piece, wanted: Spot) -> List<Spot> {
+  var spots = List<Spot>()
+  for x in -138..=138 by 6 {
+    for y in -156..=156 by 6 { spots.push(piece.center.plus(Spot { x, y })) }
+  }
+
+  spots.retain(spot => slips.all(slip => piece.holds(spot.plus(slip.scaled(18, 10)))))
+  spots.sorted_by(spot => spot.way_to(wanted).length())
+}
+
+// The design's jump on from this piece. In legs that she takes for short ones, its aim may fall on
+// her own piece's side, which is a run. She then finds another jump between the same two pieces.
+fn hop_from(footing: Piece, route: [Hop], layout: Layout, pair: Pair, body: Body) -> Hop {
+  designed =
+    route.first_where(hop => footing.holds(hop.takeoff)) else panic("there's no way on from here")
+  if not may_point_at_side(designed, footing, layout, pair, body) { return designed }
+  goal = layout.piece_at(designed.landing) else panic("the design lands on the floor")
+  landings = roomy_spots(goal, designed.landing)
+  for takeoff in roomy_spots(footing, designed.takeoff) {
+    for landing in landings {
+      if is_safe_jump(Hop { takeoff, landing }, layout, pair, body) {
+        return Hop { takeoff, landing }
+      }
+    }
+  }
+
+  panic("her piece's side leaves no safe jump to the {goal.kind.noun} at {goal.center.x}")
+}
+
+fn may_point_at_side(hop: Hop, footing: Piece, layout: Layout, pair: Pair, body: Body) -> Bool {
+  hop.landing.y > hop.takeoff.y and slips.any(off => {
+    aimed = aim_for(pair, body, hop.takeoff.plus(off.scaled(18, 10)), hop.landing)
+    slips.any(slip => spot_meant(project(aimed.plus(slip)), layout, footing) != aimed.plus(slip))
+  })
 }
 
 // Where to point next, so as to visit every piece of a sports day's round.
 pub fn next_point(exam: Exam) -> Spot {
   route = design(exam.course.number else panic("it's not sports day"), exam.round).route
-  point_for(hop_from(exam.footing, route), exam.pair, exam.runner, exam.footing, exam.place)
+  hop = hop_from(exam.footing, route, exam.layout(), exam.pair, exam.runner)
+  point_for(hop, exam.pair, exam.runner, exam.footing, exam.place)
 }
 
 // Each point is 10 cm off, in a direction that the dice choose.
@@ -60,9 +97,10 @@ fn cross_shakily(edit exam: Exam, edit dice: Rng) {
   route = design(exam.course.number else panic("it's not sports day"), exam.round).route
   for _ in 0..80 {
     if exam.phase == :across { return }
-    hop = hop_from(exam.footing, route)
+    hop = hop_from(exam.footing, route, exam.layout(), exam.pair, exam.runner)
     pointed = point_for(hop, exam.pair, exam.runner, exam.footing, exam.place)
-    move = exam.point(pointed.plus(slips[1 + dice.below(slips.size - 1)]))
+    shaken = pointed.plus(slips[1 + dice.below(slips.size - 1)])
+    move = exam.point(spot_meant(project(shaken), exam.layout(), exam.footing))
     expect move is not some(:leap(entry)) or entry.surface is not none
   }
 
@@ -114,7 +152,7 @@ fn is_safe_jump(hop: Hop, layout: Layout, pair: Pair, body: Body) -> Bool {
     place = hop.takeoff.plus(off.scaled(18, 10))
     aimed = aim_for(pair, body, place, hop.landing)
     slips.all(slip => {
-      pointed = aimed.plus(slip)
+      pointed = spot_meant(project(aimed.plus(slip)), layout, footing)
       is_in_view(place, pointed)
         and not footing.holds(pointed)
         and goal.holds(pair.foresee(body, place, pointed, layout.obstacles).actual)
@@ -148,7 +186,7 @@ test "every piece of every course has a safe way on, however well she knows her 
     layout = Layout(made.pieces, made.obstacles)
     for at, piece in made.pieces {
       if piece.kind == :finish { continue }
-      hop = hop_from(piece, made.route)
+      hop = hop_from(piece, made.route, layout, pair, body)
       outward = slips[1 + (number + at) % (slips.size - 1)].scaled(24, 1)
       if not (can_run_up(hop, piece, pair, body, outward)
           and is_safe_jump(hop, layout, pair, body)) {
