@@ -1,4 +1,5 @@
-import test_tabs { BrowserTab, css, open_blank_tab, open_tab, role }
+import json
+import test_tabs { BrowserTab, css, open_blank_tab, open_tab, role, wait }
 import ./rules/history { History }
 import ./rules/players { play_clumsily }
 import ./rules/sports_day { course_for }
@@ -142,4 +143,44 @@ test "a bad link says so before it costs a game" {
   expect tab.is_visible("This link has no course that you can play. Start over anyway?")
   tab.click("Tear it up")
   expect tab.value("Course number") == "abc" and tab.texts(role(:alert)) == [refusal]
+}
+
+// What a tab may have saved: nothing, a choice of course, or a game.
+const saves: List<History?> = [
+  none,
+  History { course: 7 },
+  History { course: 1, turns: [:called_next] },
+]
+
+fn swap_storage(tab: BrowserTab, saved: History?) {
+  tab.store(:tab, "history", saved.map(history => json.encode(history)), is_heard: false)
+}
+
+// A page that's loaded ahead of time is hidden, and has a copy of the tab's storage. When it's
+// shown, the tab's own takes the copy's place, and may have moved on.
+test "a page that was loaded early changes nothing until it's shown, and is then like any other" {
+  set_time_limit(5m)
+  (address, at_loading) = (each("/?course=417", "/?course=abc", "/"), saves[each(0..saves.size)])
+  at_showing = saves[each(0..saves.size)]
+  (early, usual) = (open_blank_tab(), open_blank_tab())
+  swap_storage(early, at_loading)
+  stored = early.stored(:tab, "history")
+  early.hide()
+  early.visit(address)
+  settle()
+  expect early.stored(:tab, "history") == stored and early.address() == address
+
+  swap_storage(early, at_showing)
+  early.show()
+  swap_storage(usual, at_showing)
+  usual.visit(address)
+  wait(100ms)
+  for _ in 0..2 {
+    expect early.screen() == usual.screen()
+    expect early.stored(:tab, "history") == usual.stored(:tab, "history")
+    shown = heading(early)
+    for tab in [early, usual] { tab.press("enter") }
+    wait(100ms)
+    expect heading(early) == shown
+  }
 }
