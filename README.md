@@ -121,6 +121,8 @@ a solid orange line and a banner a dashed blue one.
   address is ignored, and one with no `course` changes nothing.
 - **A link is used once,** and then leaves the address bar. So a reload or Back keeps what you've
   chosen or played since, and doesn't keep a refused number.
+- **A link works the same however early it was loaded.** A browser may load it before it's asked
+  for, and it does nothing until its page is shown. One that's never followed changes nothing.
 - **A link never tears up a game unasked.** If its tab has one that's begun or over, even on the
   same course, it asks as "Start over" does. Yes leads to the link's opening card, and no drops the
   link and keeps the game.
@@ -209,6 +211,8 @@ These are only tested. The proofs take the first three on trust, and could miss 
 - Opening a link, in a new tab or over a game, and that a copied one names the card's course and
   nothing else. The tests use a stand-in for a browser that won't copy. That the link is then
   selected, ready for Ctrl+C, was checked by hand.
+- That a page that was loaded early is like any other once it's shown. A script in test/ has
+  Chromium really prerender a link, and runs with `stet test --scripts`.
 - That three recorded games keep their landings, habits, stars, falls and grades.
 - That a reload loses nothing, in any of the six crossings, and that jumps made while storage was
   full are saved later. Every page test also checks that the saved turns play back to the game on

@@ -12,7 +12,12 @@ import { setTimeout as sleep } from "node:timers/promises"
 const types = { ".html": "text/html", ".css": "text/css", ".js": "text/javascript" }
 const linkingPage = `<!doctype html>
   <script type="speculationrules">{"prerender":[{"urls":["/?course=417"]}]}</script>
-  <script>setTimeout(() => location.assign(location.hash.slice(1)), 3000)</script>`
+  <script>
+    setTimeout(() => {
+      if (location.search === "?erase") sessionStorage.clear()
+      location.assign(location.hash.slice(1))
+    }, 3000)
+  </script>`
 
 const server = createServer(async (request, response) => {
   const path = new URL(request.url, "http://127.0.0.1").pathname.replace(/\/$/, "/index.html")
@@ -22,7 +27,7 @@ const server = createServer(async (request, response) => {
   response.writeHead(body ? 200 : 404, { "content-type": types[extname(path)] ?? "text/plain" })
   response.end(body)
 })
-await once(server.listen(Number(process.env.PORT), "127.0.0.1"), "listening")
+await once(server.listen(0, "127.0.0.1"), "listening")
 const origin = `http://127.0.0.1:${server.address().port}`
 
 // It opens only this project's pages, and Chromium won't start as root with its sandbox on.
@@ -81,14 +86,14 @@ const click = label => evaluate(
 
 // Opens the page with the link, and leaves the game time to start behind it. That page then goes
 // on by itself, since looking at it would end the prerendering.
-async function preloadAndGoTo(address) {
-  await evaluate(`setTimeout(() => location.assign("/links.html#${address}"), 500)`)
+async function preloadAndGoTo(address, query = "") {
+  await evaluate(`setTimeout(() => location.assign("/links.html${query}#${address}"), 500)`)
   await waitFor("it's opened", async () => (await shownPage())?.url.includes("links.html"))
   await waitFor("it's left", async () => (await shownPage())?.url.includes("links.html") === false)
 }
 
-async function follow() {
-  await preloadAndGoTo("/?course=417")
+async function follow(query) {
+  await preloadAndGoTo("/?course=417", query)
   await until(`performance.getEntriesByType("navigation")[0].activationStart > 0`)
 }
 
@@ -115,14 +120,20 @@ try {
   await follow()
   await shows("Start over on course 417?")
   await click("Cancel")
-  await until(`location.search === ""`)
+  await until(`location.search === "" && !document.querySelector("dialog")`)
   await shows("Pip on Greta’s legs")
   assert.equal(await savedGame(), game)
 
-  console.log("A reload in place of the click keeps the course.")
-  await evaluate("sessionStorage.clear()")
+  console.log("A yes leads to the link's opening card.")
   await follow()
-  await until(`location.search === ""`)
+  await shows("Start over on course 417?")
+  await click("Tear it up")
+  await shows("Swap bodies")
+  await beginsCourse417()
+
+  console.log("A game that has gone since isn't asked about, and a reload keeps the course.")
+  await follow("?erase")
+  await until(`location.search === "" && !document.querySelector("dialog")`)
   await evaluate("location.reload()")
   await until(`performance.getEntriesByType("navigation")[0].type === "reload"`)
   await beginsCourse417()

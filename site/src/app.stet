@@ -21,7 +21,11 @@ fn return_to_gym(event: KeyEvent) {
 view Page() {
   var shows_report = false
 
-  task follow_link { await link.follow() }
+  task follow_link {
+    restart on link.was_prerendered
+
+    await link.follow()
+  }
 
   <main on.keydown={return_to_gym(event)}>
     <header>

@@ -30,7 +30,7 @@ pub fn point(spot: Spot) {
 
 // A page that Back has brought from the browser's cache may have missed a later visit's turns.
 // This returns true if so, and the click that was meant for the old picture is then dropped.
-fn catch_up() -> Bool {
+pub fn catch_up() -> Bool {
   known = @saved.value
   @saved.read_again()
   @saved.value != known

@@ -156,31 +156,36 @@ fn swap_storage(tab: BrowserTab, saved: History?) {
   tab.store(:tab, "history", saved.map(history => json.encode(history)), is_heard: false)
 }
 
+fn expect_alike(one: BrowserTab, another: BrowserTab) {
+  wait(100ms)
+  expect one.screen() == another.screen()
+  expect one.stored(:tab, "history") == another.stored(:tab, "history")
+}
+
 // A page that's loaded ahead of time is hidden, and has a copy of the tab's storage. When it's
 // shown, the tab's own takes the copy's place, and may have moved on.
 test "a page that was loaded early changes nothing until it's shown, and is then like any other" {
   set_time_limit(5m)
-  (address, at_loading) = (each("/?course=417", "/?course=abc", "/"), saves[each(0..saves.size)])
-  at_showing = saves[each(0..saves.size)]
+  address = each("/?course=417", "/?course=abc", "/")
   (early, usual) = (open_blank_tab(), open_blank_tab())
-  swap_storage(early, at_loading)
-  stored = early.stored(:tab, "history")
-  early.hide()
-  early.visit(address)
-  settle()
-  expect early.stored(:tab, "history") == stored and early.address() == address
+  for at_loading in saves {
+    for at_showing in saves {
+      swap_storage(early, at_loading)
+      stored = early.stored(:tab, "history")
+      early.hide()
+      early.visit(address)
+      wait(100ms)
+      expect early.stored(:tab, "history") == stored and early.address() == address
 
-  swap_storage(early, at_showing)
-  early.show()
-  swap_storage(usual, at_showing)
-  usual.visit(address)
-  wait(100ms)
-  for _ in 0..2 {
-    expect early.screen() == usual.screen()
-    expect early.stored(:tab, "history") == usual.stored(:tab, "history")
-    shown = heading(early)
-    for tab in [early, usual] { tab.press("enter") }
-    wait(100ms)
-    expect heading(early) == shown
+      swap_storage(early, at_showing)
+      early.show()
+      swap_storage(usual, at_showing)
+      usual.visit(address)
+      expect_alike(early, usual)
+      shown = heading(early)
+      for tab in [early, usual] { tab.press("enter") }
+      expect_alike(early, usual)
+      expect heading(early) == shown
+    }
   }
 }
