@@ -1,0 +1,43 @@
+import test_tabs { BrowserTab, css, open_tab }
+import ../steps { gym, hover, send, settle }
+
+with test_tabs
+
+const wording = ".reticle text, .warning"
+
+// The target's label and the forecast's words are inside the picture, and nothing that's drawn
+// after one of them touches it.
+fn expect_words_whole(tab: BrowserTab) {
+  frame = tab.bounding_box(gym())
+  shapes = tab.bounding_boxes(css("#gym :is(path, rect, circle, ellipse, text):not(pattern *)"))
+  for box in tab.bounding_boxes(css(wording)) {
+    expect frame.x <= box.x and box.x + box.width <= frame.x + frame.width
+    expect frame.y <= box.y and box.y + box.height <= frame.y + frame.height
+    at = shapes.find(box) else panic("a text is one of the shapes")
+    expect shapes[at + 1..].filter(later => later.overlaps(box)) == []
+  }
+}
+
+fn begin_with_forecast(width: Int, height: Int) -> BrowserTab {
+  tab = open_tab("/?course=1")
+  tab.resize(width, height)
+  tab.set_frame_rate(4)
+  tab.click("Swap bodies")
+  tab.click("Show where she’ll land")
+  settle()
+  tab
+}
+
+test "her leg hides no digit of the forecast beside a hurdle" {
+  set_time_limit(120s)
+  (width, height) = each((1280, 800), (390, 844))
+  tab = begin_with_forecast(width, height)
+  send(tab, 330, 345)
+  hover(tab, 460, 380)
+  expect tab.texts(css(wording)).sorted() == ["27 cm too low", "Jump 1.31 m"]
+  expect_words_whole(tab)
+  send(tab, 460, 380)
+  hover(tab, 440, 330)
+  expect tab.texts(css(".warning")) == ["30 cm too low"]
+  expect_words_whole(tab)
+}
