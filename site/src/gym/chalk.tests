@@ -1,12 +1,12 @@
 import test_tabs { BrowserTab, css, open_tab }
-import ../steps { gym, hover, send, settle }
+import ../steps { gym, hover, send, settle, view_box }
 
 with test_tabs
 
 const wording = ".reticle text, .warning"
 
 // The target's label and the forecast's words are inside the picture, and nothing that's drawn
-// after one of them touches it.
+// after one of them touches it. Nor do they hide the forecast's mark.
 fn expect_words_whole(tab: BrowserTab) {
   frame = tab.bounding_box(gym())
   shapes = tab.bounding_boxes(css("#gym :is(path, rect, circle, ellipse, text):not(pattern *)"))
@@ -15,6 +15,9 @@ fn expect_words_whole(tab: BrowserTab) {
     expect frame.y <= box.y and box.y + box.height <= frame.y + frame.height
     at = shapes.find(box) else panic("a text is one of the shapes")
     expect shapes[at + 1..].filter(later => later.overlaps(box)) == []
+    if tab.count(css(".forecast")) == 1 {
+      expect not tab.bounding_box(css(".forecast")).overlaps(box)
+    }
   }
 }
 
@@ -40,4 +43,31 @@ test "her leg hides no digit of the forecast beside a hurdle" {
   hover(tab, 440, 330)
   expect tab.texts(css(".warning")) == ["30 cm too low"]
   expect_words_whole(tab)
+}
+
+// She's just short of a hurdle, or else so far past it that a narrow window leaves it out.
+test "wherever the player aims, the words are whole and nothing covers them" {
+  set_time_limit(5m)
+  (width, height, x, y) = each((1280, 800, 330, 345), (320, 640, 330, 345), (320, 640, 490, 366))
+  tab = begin_with_forecast(width, height)
+  send(tab, x, y)
+  (shown, her) = (view_box(tab, "#gym"), project(Spot { x, y }))
+  var warnings = 0
+  for across in [
+    shown[0] + 3.0,
+    her.x - 90.0,
+    her.x + 60.0,
+    her.x + 130.0,
+    shown[0] + shown[2] - 3.0,
+  ] {
+    for down in [50.0, 300.0, 380.0, 420.0, 450.0, 480.0, 520.0, 590.0] {
+      tab.point_at(gym(), across, down)
+      expect_words_whole(tab)
+      warnings += tab.count(css(".warning"))
+    }
+  }
+
+  tab.point_at(gym(), her.x, 637.0)
+  expect_words_whole(tab)
+  expect warnings >= 5
 }
