@@ -31,6 +31,8 @@ tried only in Chromium.
   Anything lower is a D.
 - **If it's too hard,** turn on "Show where she'll land". That costs no marks, and outlasts a
   reload.
+- **The target's label and the forecast's words** are drawn in front of everything, and kept inside
+  the picture. The label moves up when it would be cut off, or would meet the forecast.
 - **The report card** opens at any time. Its plots don't number their marks, but a mouse that rests
   on one shows which jump it is. In a window under about 840 px wide, each row of "Every jump"
   becomes a card that names its facts, so from 320 px up nothing scrolls sideways. The plots'
@@ -205,6 +207,8 @@ These are only tested. The proofs take the first three on trust, and could miss 
   as safe. Those are samples of the habits, spots and slips, and not all of them.
 - That hits agree with a model that follows her a centimeter at a time, that she's drawn at the
   height that the rules give her, and that obstacles are drawn in their places and cover no piece.
+- That the target's label and the forecast's words are whole, with nothing drawn over them. That's
+  measured for a grid of aims, in a wide window and the narrowest.
 - That a banner hangs from the ceiling, with nothing but its shadow below.
 - Choosing a course, and refusing other entries.
 - What the coach and the pupils say.

@@ -1,9 +1,10 @@
 // The marks on the floor that help a player to aim.
 import ../game
-import ../rules/obstacle { Hit }
 import ../rules/pair { Jump }
 import ../rules/spot { Spot }
 import ../words { meters, shortfall }
+import ./camera
+import ./labels { Area, Frame }
 import ./picture { foreshortening, project }
 
 const jumps_shown = 3
@@ -23,25 +24,66 @@ pub view PastJumps() {
   }
 }
 
+// What she has in mind for a jump. It's drawn behind the pupils.
+pub view Plan(pointed: Spot) {
+  live move = game.exam.foresee(pointed)
+
+  if @move is :leap(entry) {
+    <g class={game.exam.pupil().name}>
+      <Path jump={entry.jump}/>
+      if entry.jump.intended != pointed { <Reach jump={entry.jump}/> }
+    </g>
+  }
+}
+
+// Where she comes down, and what to say if an obstacle stops her.
+data Outcome { spot: Spot, is_safe: Bool, warning: Text? = none }
+
+// This has words to be read, so it's drawn in front of everything.
 pub view Target(pointed: Spot, shows_landing: Bool) {
   live move = game.exam.foresee(pointed)
 
+  match @move {
+    :run(run) => {
+      outcome = Outcome { spot: run.to, is_safe: true }
+      <Marks target={pointed} label="Run" outcome={if shows_landing { outcome } else { none }}/>
+    }
+    :leap(entry) => {
+      jump = entry.jump
+      verb = if jump.intended == pointed { "Jump" } else { "Flat out:" }
+      warning = jump.hit.map(shortfall)
+      outcome = Outcome { spot: jump.actual, is_safe: entry.surface is not none, warning }
+      <Marks
+        target={jump.intended}
+        label="{verb} {meters(jump.intended_length())}"
+        outcome={if shows_landing { outcome } else { none }}
+      />
+    }
+  }
+}
+
+view Marks(target: Spot, label: Str, outcome: Outcome?) {
+  live frame = Frame { left: camera.left, width: camera.width }
+  live mark = outcome.map(foreseen => project(foreseen.spot))
+  live warning: Area? = if @mark is some(at) and outcome?.warning is some(text) {
+    @frame.place_warning(text, at)
+  } else {
+    none
+  }
+
   <g class={game.exam.pupil().name}>
-    match @move {
-      :run(run) => {
-        if shows_landing { <Forecast spot={run.to} is_safe={true}/> }
-        <Reticle spot={pointed} label="Run"/>
-      }
-      :leap(entry) => {
-        <Path jump={entry.jump}/>
-        if entry.jump.intended != pointed { <Reach jump={entry.jump}/> }
-        if shows_landing {
-          <Forecast spot={entry.jump.actual} is_safe={entry.surface is not none}/>
-          if entry.jump.hit is some(hit) { <Warning spot={entry.jump.actual} hit={hit}/> }
-        }
-        verb = if entry.jump.intended == pointed { "Jump" } else { "Flat out:" }
-        <Reticle spot={entry.jump.intended} label="{verb} {meters(entry.jump.intended_length())}"/>
-      }
+    if outcome is some(foreseen) {
+      <Forecast spot={foreseen.spot} is_safe={foreseen.is_safe}/>
+    }
+    <Reticle
+      spot={target}
+      label={label}
+      area={@frame.place_label(label, project(target), @mark, @warning)}
+    />
+    if @warning is some(area) {
+      <text class="warning" x={area.baseline().x} y={area.baseline().y}>
+        {outcome?.warning else ""}
+      </text>
     }
   </g>
 }
@@ -61,12 +103,14 @@ view Reach(jump: Jump) {
   <ellipse class="reach" cx={center.x} cy={center.y} rx={radius} ry={radius * foreshortening}/>
 }
 
-view Reticle(spot: Spot, label: Str) {
+view Reticle(spot: Spot, label: Str, area: Area) {
+  offset = area.baseline() - project(spot)
+
   <g class="reticle" transform="translate({project(spot).svg()})">
     <ellipse class="halo" rx="22" ry="13"/>
     <ellipse rx="22" ry="13"/>
     <circle r="1.5"/>
-    <text y="38">{label}</text>
+    <text x={offset.x} y={offset.y}>{label}</text>
   </g>
 }
 
@@ -77,10 +121,4 @@ view Forecast(spot: Spot, is_safe: Bool) {
       if is_safe { "✓" } else { "✕" }
     </text>
   </g>
-}
-
-view Warning(spot: Spot, hit: Hit) {
-  at = project(spot).raised(24.0)
-
-  <text class="warning" x={at.x} y={at.y}>{shortfall(hit)}</text>
 }

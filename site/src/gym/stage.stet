@@ -4,7 +4,7 @@ import ./apparatus { Apparatus }
 import ./barriers { Hindrance }
 import ./camera
 import ./cast { Cast }
-import ./chalk { PastJumps, Target }
+import ./chalk { PastJumps, Plan, Target }
 import ./interlude { Interlude }
 import ./picture
 import ./scenery { Scenery }
@@ -33,10 +33,11 @@ pub view Stage(on.report) {
         <Hindrance obstacle={obstacle} lane={game.stance.ground.y}/>
       }
       <PastJumps/>
+      if game.is_listening and aim.spot is some(pointed) { <Plan pointed={pointed}/> }
+      <Cast/>
       if game.is_listening and aim.spot is some(pointed) {
         <Target pointed={pointed} shows_landing={aim.shows_landing}/>
       }
-      <Cast/>
     </svg>
     // Starting over can put one card in another's place, and the key has it take the focus again.
     if game.is_between_crossings {
