@@ -1,4 +1,6 @@
+import json
 import test_tabs { BrowserTab, css }
+import ../rules/players { play_clumsily }
 import ../steps { gym, open_phone, settle }
 
 with test_tabs
@@ -25,4 +27,71 @@ test "a short phone opens with the title and the gym in view, and keeps the gym 
 
   settle()
   expect tab.count(css(".figure.lanky.pip")) == 1 and is_in_view(tab, gym(), height)
+}
+
+fn load_game(tab: BrowserTab, crossings: Int, address: Str = "/") {
+  tab.store(:tab, "history", json.encode(play_clumsily(crossings).history))
+  tab.visit(address)
+}
+
+// Every way that the opening card comes up.
+type Arrival =
+  | plainly
+  | by_link
+  | by_bad_link
+  | reloading
+  | starting_over
+  | playing_again
+  | by_link_over_game
+
+fn arrive(tab: BrowserTab, arrival: Arrival) {
+  tab.store(:tab, "history", none)
+  match arrival {
+    :plainly => tab.visit("/")
+    :by_link => tab.visit("/?course=417")
+    :by_bad_link => tab.visit("/?course=abc")
+    :reloading => {
+      tab.visit("/?course=417")
+      tab.scroll_by(css("h1"), 0.0, 600.0)
+      tab.reload()
+    }
+    :starting_over => {
+      load_game(tab, 1)
+      tab.tap("Start over")
+    }
+    :playing_again => {
+      load_game(tab, 6)
+      tab.tap("Play again")
+    }
+    :by_link_over_game => load_game(tab, 1, address: "/?course=417")
+  }
+
+  if tab.is_visible("Tear it up") { tab.press_in("Tear it up", "enter") }
+  tab.set_frame_rate(4)
+  settle()
+}
+
+test "however the opening card comes up on an upright phone, the page is at its top" {
+  set_time_limit(5m)
+  (width, height) = each((320, 480), (360, 640), (412, 730))
+  tab = open_phone(width, height)
+  for arrival in Arrival.all {
+    arrive(tab, arrival)
+    expect (arrival, tab.bounding_box(css("html")).y) == (arrival, 0.0)
+    expect is_in_view(tab, gym(), height) and tab.is_focused("Swap bodies")
+  }
+}
+
+test "however far the page has been scrolled, each crossing begins with the whole gym in view" {
+  set_time_limit(5m)
+  tab = open_phone(320, 480)
+  for (crossings, scrolled) in [(0, 150.0), (0, 300.0), (0, 900.0), (1, 200.0), (2, 900.0)] {
+    load_game(tab, crossings)
+    tab.set_frame_rate(4)
+    tab.scroll_by(css("#story"), 0.0, -2000.0)
+    tab.scroll_by(css("h1"), 0.0, scrolled)
+    tab.press("enter")
+    settle()
+    expect tab.count(css(".interlude")) == 0 and is_in_view(tab, gym(), 480)
+  }
 }
