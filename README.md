@@ -37,6 +37,9 @@ tried only in Chromium.
   on one shows which jump it is. In a window under about 840 px wide, each row of "Every jump"
   becomes a card that names its facts, so from 320 px up nothing scrolls sideways. The plots'
   labels are never under 10 px at those widths.
+- **On an upright phone,** the opening card always comes up with the page at its top, so you may
+  have to scroll to "Swap bodies". Enter presses it from there. Each crossing begins with the whole
+  gym in view.
 - **A game belongs to its tab,** and ends with it. It outlasts a reload. If Back brings up a page
   that has fallen behind that game, your next move only brings it up to date.
 
@@ -228,7 +231,7 @@ These are only tested. The proofs take the first three on trust, and could miss 
   that the plots' labels are 10 px or more, at fourteen.
 - The rest of the page: that a click makes one move, even when it's doubled or fingers and keys
   overlap, the figures on the sidelines, showing each swap, starting over, keys and their focus,
-  touch, and fitting on a phone.
+  touch, fitting on a phone, and where a phone's page is scrolled to.
 
 The drawings were checked by eye. No test listens to the sound.
 

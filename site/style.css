@@ -14,6 +14,9 @@
 
 html, body { background: light-dark(#fbf5e8, #1d1a24); }
 
+/* What takes the focus, as the gym does when a crossing begins, is scrolled clear of the edge. */
+html { scroll-padding-block: 0.5rem; }
+
 h2, h3, h4, p, figure { margin: 0; }
 
 /* A color belongs to a mind, and follows her from body to body. */

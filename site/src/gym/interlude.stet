@@ -62,6 +62,14 @@ pub view Interlude(on.report) {
     caption_after(game.exam.round, game.exam.runner)
   }
 
+  // On a short phone, giving the button the focus scrolls the title and the gym out of sight. So
+  // may a reload, which goes back to the page's old place once it's drawn.
+  task show_top_of_page {
+    if not (@is_opening and Window.matches_media("(orientation: portrait)")) { return }
+    await next_draw()
+    Window.scroll("html", 0, 0)
+  }
+
   fn go_on() {
     @has_tried = true
     if game.choice.is_refused() { Window.focus("course-number") }

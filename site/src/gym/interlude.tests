@@ -51,8 +51,9 @@ fn arrive(tab: BrowserTab, arrival: Arrival) {
     :by_link => tab.visit("/?course=417")
     :by_bad_link => tab.visit("/?course=abc")
     :reloading => {
-      tab.visit("/?course=417")
+      tab.visit("/")
       tab.scroll_by(css("h1"), 0.0, 600.0)
+      settle()
       tab.reload()
     }
     :starting_over => {
