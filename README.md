@@ -12,7 +12,7 @@ tried only in Chromium.
 
     stet run --watch    # serves it at http://127.0.0.1:8080
     stet prove          # proves the claims
-    stet test           # runs the tests, which need Node 22.15 or later, and Chromium
+    stet test --scripts # runs the tests, which need Node 22.15 or later, and Chromium
 
 ## How to play
 
@@ -25,7 +25,8 @@ tried only in Chromium.
   another piece shows it's a jump.
 - **A double click or a double tap** makes one move at most, whenever she becomes ready, and none if
   it closes a dialog. That's two presses that go down within half a second and 30 px of each other.
-  A press in the gym that made no move may be tried again at once.
+  A press in the gym that made no move may be tried again at once. Taps that are more than half a
+  second apart are separate, so the second may answer "Tear it up".
 - **Stay off the floor,** and land in the hoops for stars. A star earns a mark and a fall loses one.
   After a fall, she goes back to where she took off. An A+ takes 8 marks, an A 4, a B 0 and a C -5.
   Anything lower is a D.
@@ -33,10 +34,11 @@ tried only in Chromium.
   reload.
 - **The target's label and the forecast's words** are drawn in front of everything, and kept inside
   the picture. The label moves up when it would be cut off, or would meet the forecast.
-- **The report card** opens at any time. Its plots don't number their marks, but a mouse that rests
-  on one shows which jump it is. In a window under about 840 px wide, each row of "Every jump"
-  becomes a card that names its facts, so from 320 px up nothing scrolls sideways. The plots'
-  labels are never under 10 px at those widths.
+- **The report card** opens at any time, with the focus on "Close". Its plots don't number their
+  marks, but a mouse that rests on one shows which jump it is. In a window under about 840 px wide,
+  each row of "Every jump" becomes a card that names its facts, so at the usual text size nothing
+  scrolls sideways from 320 px up. The plots' labels are never under 10 px at those widths. Their
+  keys can be told apart only without forced colors.
 - **On an upright phone,** the opening card always comes up with the page at its top, so you may
   have to scroll to "Swap bodies". Enter presses it from there. Each crossing begins with the whole
   gym in view.
@@ -49,10 +51,12 @@ A body has *legs*: a strength, and a pull to one side. A mind has a *habit*: the
 expects. She tries for no more than she believes she can reach, and goes wrong by the difference
 between the two. Each jump, even a fall, closes a fifth of that gap.
 
-| Body | Strength (its longest jump) | Pull |
+| Body | Strength (its longest jump, before any pull) | Pull |
 |-|-|-|
 | Pip's, the tiny one | 3.20 m | None |
 | Greta's, the lanky one | 5.00 m | 20 cm to her left for each meter forward |
+
+The lanky body's pull comes on top of its strength, so she can go a little over 5.00 m.
 
 A run is misjudged too, but it teaches nothing, and isn't on the report. One that would leave her
 piece goes along its line and stops at the edge, within a fortieth of the run's length, give or take
@@ -77,10 +81,10 @@ The opening card offers the ordinary test, which is the default, or sports day. 
 three rounds, swaps, learning and grades, on a numbered course with hurdles and banners.
 
 - **Choosing.** Type a course number from 1 to 999, or press "Surprise me" to have one filled in.
-  Spaces around it and zeros before it are ignored. Any other entry is refused with a sentence, and
-  starts no game. The gym shows the course as soon as it's chosen, and the coach and the report card
-  show its number. A reload, "Start over" and "Play again" all keep it. A refused entry isn't kept,
-  so a reload then shows the ordinary test.
+  Ordinary spaces around it and zeros before it are ignored. Any other entry, even one with a
+  no-break space, is refused with a sentence, and starts no game. The gym shows the course as soon
+  as it's chosen, and the coach and the report card show its number. A reload, "Start over" and
+  "Play again" all keep it. A refused entry isn't kept, so a reload then shows the ordinary test.
 - **Courses.** A number always gives the same three layouts. Each has the usual start and finish,
   three hoops, and two to four obstacles, with at least one hurdle and one banner. The third has two
   purple mats. Pieces never overlap or reach a wall. Course 1's first round has the ordinary test's
@@ -121,11 +125,13 @@ a solid orange line and a banner a dashed blue one.
   already selected.
 - **Opening.** A link leads to the opening card, with sports day chosen, its number filled in and
   that course in the gym. Until "Swap bodies", you may still pick another or the ordinary test.
-- **Its number is read as a typed one is.** So `007` is course 7, and a bad or empty one is refused
-  at once with the usual sentence. If `course` comes twice, the first counts. The rest of the
-  address is ignored, and one with no `course` changes nothing.
+- **Its number is read as a typed one is.** So `007` is course 7, though the field shows it as
+  it was written, and a bad or empty one is refused at once with the usual sentence. If `course`
+  comes twice, the first counts. The rest of the address is ignored, and one with no `course`
+  changes nothing.
 - **A link is used once,** and then leaves the address bar. So a reload or Back keeps what you've
-  chosen or played since, and doesn't keep a refused number.
+  chosen or played since. A reload drops a refused number. Back may bring one back, and it's still
+  refused.
 - **A link works the same however early it was loaded.** A browser may load it before it's asked
   for, and it does nothing until its page is shown. One that's never followed changes nothing.
 - **A link never tears up a game unasked.** If its tab has one that's begun or over, even on the
@@ -174,7 +180,8 @@ words.stet, app.stet and gym/sides.stet.
   edge does. (exam.stet, course.stet)
 - **Pointing at her own piece is never a jump.** Wherever its top or side is found in the picture,
   the spot that's aimed at is one that she runs to, and no other aim is changed. Finding it there,
-  and that the spot is the nearest, are only tested. (gym/sides.stet, course.stet, exam.stet)
+  that the spot is the nearest, and handing it to the game are only tested. (gym/sides.stet,
+  course.stet, exam.stet)
 - **Each hoop has one star in each crossing,** for the first landing in it. A swap on a purple mat
   doesn't bring it back. (exam.stet)
 - **A grade goes by stars less falls.** An A+ takes 8, an A 4 and a B 0, and more stars or fewer
@@ -243,6 +250,8 @@ links to a course.
 
 rules/sports_day.stet builds each layout from its number, a safe jump at a time. A saved game holds
 only that number and its turns, so any change to what it builds would rewrite games already played.
+A turn holds the spot that was meant, after gym/sides.stet has read the aim, so how a piece is drawn
+never changes a saved game.
 
 The page uses Stet's look, data_table, dialog, tooltips and icons. It leaves out three parts:
 

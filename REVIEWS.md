@@ -1,5 +1,7 @@
 # Reviews
 
+Nothing below is still open. The bugs are fixed, and README.md has the owner's answers.
+
 ## 2027-01-08, of commit 803d10c
 
 I found one bug, a small one. I tried the built page in Chromium, by mouse, touch and keyboard, in
