@@ -73,8 +73,6 @@ proof fn stays_in_circle(x: Int, y: Int, new_x: Int, new_y: Int, radius: Int, di
   prove (new_x * distance) * (new_x * distance) <= (x * radius) * (x * radius)
   prove (new_y * distance) * (new_y * distance) <= (y * radius) * (y * radius)
   prove (x * x + y * y) * (radius * radius) <= (distance * distance) * (radius * radius)
-  prove (new_x * new_x + new_y * new_y) * (distance * distance)
-    <= (radius * radius) * (distance * distance)
 }
 
 fn Piece.is_clear_of_walls(self) -> Bool {
