@@ -3,7 +3,7 @@ import ./rules/course { Round, ordinary_test }
 import ./rules/exam { Exam }
 import ./rules/players { play_clumsily }
 import ./rules/sports_day { course_for }
-import ./steps { begin, begin_course, cross, gym, measure, resume, settle }
+import ./steps { begin, begin_course, cross, gym, measure, resume, settle, use_few_frames }
 
 with test_tabs
 
@@ -41,7 +41,7 @@ test "each pupil begins in her own body" {
 test "the whole test can be played through to a perfect report" {
   set_time_limit(5m)
   tab = open_tab("/")
-  tab.set_frame_rate(4)
+  use_few_frames(tab)
   var twin = Exam()
   for swap in ["Swap bodies", "Swap back", "Swap again"] {
     for button in [swap, "Next runner"] {

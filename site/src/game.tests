@@ -1,7 +1,7 @@
 import json
 import test_tabs { BrowserTab, css, open_tab, wait }
 import ./rules/players { next_point, play_clumsily }
-import ./steps { after_first_crossing, begin, click, feet, gym, hover, resume, send, settle }
+import ./steps { after_first_crossing, begin, click, feet, gym, hover, resume, save, send, settle }
 
 with test_tabs
 
@@ -111,12 +111,12 @@ test "a page that has missed some turns catches up, and takes no click on its ol
   set_time_limit(120s)
   has_begun = each(true, false)
   tab = if has_begun { begin() } else { open_tab("/") }
-  later = json.encode(play_clumsily(1).history)
-  tab.store(:tab, "history", later, is_heard: false)
+  later = play_clumsily(1).history
+  save(tab, later)
   if has_begun { click(tab, 430, 340) } else { tab.click("Swap bodies") }
   settle()
   expect tab.is_visible("Pip is across!")
-  expect tab.stored(:tab, "history") == later
+  expect tab.stored(:tab, "history") == json.encode(later)
 }
 
 test "starting over asks first, and leaves nothing of a jump that was under way" {

@@ -1,21 +1,13 @@
-import json
 import test_tabs { BrowserTab, css, open_blank_tab, open_tab, role, wait }
 import ./rules/history { History }
 import ./rules/players { play_clumsily }
 import ./rules/sports_day { course_for }
-import ./steps { begin_course, feet, gym, measure, resume, send, settle }
+import ./steps { begin, begin_course, coachs_line, feet, gym, heading, measure, resume, save, send }
+import ./steps { swap_bodies }
 
 with test_tabs
 
 const refusal = "Type a whole number from 1 to 999."
-
-fn heading(tab: BrowserTab) -> Text { tab.texts(css(".coach h2"))[0] }
-
-fn swap_bodies(tab: BrowserTab) {
-  tab.set_frame_rate(4)
-  tab.click("Swap bodies")
-  settle()
-}
 
 test "a link fills in its course, and plays just as the typed number does" {
   set_time_limit(120s)
@@ -40,10 +32,9 @@ test "a link fills in its course, and plays just as the typed number does" {
 }
 
 test "the first course in a link counts, and the rest of the address is ignored" {
-  tab = open_tab("/?from=class&course=001&course=417#course=5")
-  swap_bodies(tab)
+  tab = begin(address: "/?from=class&course=001&course=417#course=5")
   send(tab, 400, 366)
-  expect tab.texts(css(".coach p"))[0]
+  expect coachs_line(tab)
     == "Pip meant 1.33 m and would have gone 2.11 m. Hit the hurdle, 8 cm too low."
 }
 
@@ -152,10 +143,6 @@ const saves: List<History?> = [
   History { course: 1, turns: [:called_next] },
 ]
 
-fn swap_storage(tab: BrowserTab, saved: History?) {
-  tab.store(:tab, "history", saved.map(history => json.encode(history)), is_heard: false)
-}
-
 fn expect_alike(one: BrowserTab, another: BrowserTab) {
   wait(100ms)
   expect one.screen() == another.screen()
@@ -170,16 +157,16 @@ test "a page that was loaded early changes nothing until it's shown, and is then
   (early, usual) = (open_blank_tab(), open_blank_tab())
   for at_loading in saves {
     for at_showing in saves {
-      swap_storage(early, at_loading)
+      save(early, at_loading)
       stored = early.stored(:tab, "history")
       early.hide()
       early.visit(address)
       wait(100ms)
       expect early.stored(:tab, "history") == stored and early.address() == address
 
-      swap_storage(early, at_showing)
+      save(early, at_showing)
       early.show()
-      swap_storage(usual, at_showing)
+      save(usual, at_showing)
       usual.visit(address)
       expect_alike(early, usual)
       shown = heading(early)

@@ -2,8 +2,8 @@
 // and banners at 675 and 2090.
 import test_tabs { BrowserTab, css }
 import ./rules/history { History }
-import ./rules/players { next_point }
-import ./steps { attributes, begin_course, feet, hover, resume, send, settle }
+import ./rules/players { play_first_crossing }
+import ./steps { attributes, begin_course, coachs_line, feet, hover, resume, send, settle }
 
 with test_tabs
 
@@ -13,8 +13,6 @@ fn after(points: [(Int, Int)]) -> BrowserTab {
   for (x, y) in points { send(tab, x, y) }
   tab
 }
-
-fn coachs_line(tab: BrowserTab) -> Text { tab.texts(css(".coach p"))[0] }
 
 // Her latest jump ended at this spot of the floor plan, and the coach's line ends with these words.
 fn expect_came_down(tab: BrowserTab, pupil: Str, spot: Str, ending: Str) {
@@ -128,13 +126,7 @@ test "her key lists all that she has hit" {
 
 // Pip has crossed, and Greta is at the start in the tiny body.
 fn with_greta_next() -> BrowserTab {
-  var saved = History { course: 1, turns: [:called_next] }
-  while saved.replay().phase == :crossing {
-    pointed = next_point(saved.replay())
-    saved.turns.push(:pointed(i16(pointed.x), i16(pointed.y)))
-  }
-
-  tab = resume(saved)
+  tab = resume(play_first_crossing(1).history)
   tab.click("Next runner")
   settle()
   tab

@@ -9,23 +9,30 @@ import ./rules/spot { Spot }
 
 pub fn gym() -> Text { css("#gym") }
 
-// Opens the page and swaps them, so that Pip is at (270, 340) in the lanky body.
-pub fn begin() -> BrowserTab {
-  tab = open_tab("/")
-  tab.set_frame_rate(4)
+// A test has to run every frame that it waits through, so at the usual 60 a second a whole game
+// would be slow. A test that times presses against an act needs more than these.
+pub fn use_few_frames(tab: BrowserTab) { tab.set_frame_rate(4) }
+
+// Begins whatever the opening card has chosen, which puts Pip at (270, 340) in the lanky body.
+pub fn swap_bodies(tab: BrowserTab) {
+  use_few_frames(tab)
   tab.click("Swap bodies")
   settle()
+}
+
+// Opens the page and begins, with the ordinary test unless the address names a course.
+pub fn begin(address: Str = "/") -> BrowserTab {
+  tab = open_tab(address)
+  swap_bodies(tab)
   tab
 }
 
-// The same, on a sports day.
+// The same, on a sports day whose number is typed in.
 pub fn begin_course(typed: Str) -> BrowserTab {
   tab = open_tab("/")
-  tab.set_frame_rate(4)
   tab.click("Sports day")
   tab.type("Course number", typed)
-  tab.click("Swap bodies")
-  settle()
+  swap_bodies(tab)
   tab
 }
 
@@ -37,12 +44,22 @@ pub fn open_phone(width: Int, height: Int, address: Str = "/") -> BrowserTab {
   tab
 }
 
-// Opens the page in a tab that has this game saved.
-pub fn resume(saved: History) -> BrowserTab {
+// Puts this game in the tab's storage, or erases what's there. An open page doesn't hear of it,
+// just as one in the browser's cache wouldn't.
+pub fn save(tab: BrowserTab, game: History?) {
+  tab.store(:tab, "history", game.map(history => json.encode(history)), is_heard: false)
+}
+
+pub fn load(tab: BrowserTab, game: History?, address: Str = "/") {
+  save(tab, game)
+  tab.visit(address)
+  use_few_frames(tab)
+}
+
+// Opens the page in a new tab that has this game saved.
+pub fn resume(game: History) -> BrowserTab {
   tab = open_blank_tab()
-  tab.store(:tab, "history", json.encode(saved))
-  tab.visit("/")
-  tab.set_frame_rate(4)
+  load(tab, game)
   tab
 }
 
@@ -85,6 +102,10 @@ pub fn after_first_crossing() -> BrowserTab {
 pub fn attributes(tab: BrowserTab, selector: Str, names: [Str]) -> Text {
   names.map(name => tab.attribute(css(selector), name) else "missing").join(" ")
 }
+
+pub fn heading(tab: BrowserTab) -> Text { tab.texts(css(".coach h2"))[0] }
+
+pub fn coachs_line(tab: BrowserTab) -> Text { tab.texts(css(".coach p"))[0] }
 
 // Where the lanky body stands in the picture.
 pub fn feet(tab: BrowserTab) -> Text { attributes(tab, ".figure.lanky .shadow", ["cx", "cy"]) }

@@ -1,7 +1,7 @@
 // What the player is told about a jump that a wall stops.
 import test_tabs { BrowserTab, css }
 import ./rules/players { play_clumsily }
-import ./steps { attributes, begin, resume, send, settle }
+import ./steps { attributes, begin, coachs_line, resume, send, settle }
 
 with test_tabs
 
@@ -10,8 +10,6 @@ fn expect_plotted(tab: BrowserTab, pupil: Str, point: Str, bar_top: Str) {
   expect attributes(tab, ".{pupil} .distances .mark", ["cx", "cy"]) == point
   expect attributes(tab, ".{pupil} .errors .mark", ["d"]) == "M0 0V{bar_top}h10.625V0z"
 }
-
-fn coachs_line(tab: BrowserTab) -> Text { tab.texts(css(".coach p"))[0] }
 
 test "flying far too hard into the back wall is plotted as too far" {
   tab = begin()

@@ -5,7 +5,7 @@ import ../rules/history { History, Turn }
 import ../rules/players
 import ../rules/spot { Spot }
 import ../steps { attributes, begin, click, feet, gym, hover, open_phone, resume, send, settle }
-import ../steps { view_box }
+import ../steps { save, view_box }
 
 with test_tabs
 
@@ -201,7 +201,7 @@ test "whenever a double tap begins as the swap ends, it makes one move at most" 
 
     // The swap takes 1.4 s, so from 1 s on she's ready by the time that the second half lifts.
     expect (if tenths < 10 { 0 } else { 1 }) <= moves_made(tab).size <= 1
-    tab.store(:tab, "history", none)
+    save(tab, none)
     tab.reload()
   }
 }

@@ -1,5 +1,5 @@
 import test_tabs { BrowserTab, css, open_tab }
-import ../steps { gym, hover, send, settle, view_box }
+import ../steps { gym, hover, send, swap_bodies, view_box }
 
 with test_tabs
 
@@ -24,10 +24,8 @@ fn expect_words_whole(tab: BrowserTab) {
 fn begin_with_forecast(width: Int, height: Int) -> BrowserTab {
   tab = open_tab("/?course=1")
   tab.resize(width, height)
-  tab.set_frame_rate(4)
-  tab.click("Swap bodies")
+  swap_bodies(tab)
   tab.click("Show where she’ll land")
-  settle()
   tab
 }
 

@@ -1,12 +1,10 @@
 import json
-import test_tabs { BrowserTab, css, open_tab, role }
+import test_tabs { css, open_tab, role }
 import ../rules/history { History }
 import ../rules/players { play_clumsily, play_wildly }
-import ../steps { begin_course, feet, resume, send, settle }
+import ../steps { begin_course, feet, heading, resume, save, send, swap_bodies }
 
 with test_tabs
-
-fn heading(tab: BrowserTab) -> Text { tab.texts(css(".coach h2"))[0] }
 
 test "the ordinary test is the default, and sports day explains its obstacles" {
   tab = open_tab("/")
@@ -76,8 +74,7 @@ test "course 999 is the same in two tabs, and starting over can lead back to the
   tab.click("Tear it up")
   expect tab.is_checked("Sports day") and tab.value("Course number") == "999"
   tab.click("Ordinary test")
-  tab.click("Swap bodies")
-  settle()
+  swap_bodies(tab)
   send(tab, 400, 366)
   expect feet(tab) == "481 469" and heading(tab) == "Round 1 of 3: Borrowed legs"
   expect heading(tabs[0]).starts_with("Course 999")
@@ -98,15 +95,15 @@ test "only the ordinary test's closing card suggests sports day, and Play again 
 // Back can bring up an opening card from the browser's cache, after a later visit has moved on.
 test "an opening card that has fallen behind can't change the course of a game" {
   tab = open_tab("/")
-  later = json.encode(play_clumsily(1).history)
-  tab.store(:tab, "history", later, is_heard: false)
+  later = play_clumsily(1).history
+  save(tab, later)
   tab.click("Sports day")
-  expect tab.is_visible("Pip is across!") and tab.stored(:tab, "history") == later
+  expect tab.is_visible("Pip is across!") and tab.stored(:tab, "history") == json.encode(later)
 }
 
 test "an opening card that has missed a later choice shows it before beginning" {
   tab = open_tab("/")
-  tab.store(:tab, "history", json.encode(History { course: 7 }), is_heard: false)
+  save(tab, History { course: 7 })
   tab.click("Swap bodies")
   expect tab.is_checked("Sports day") and tab.value("Course number") == "7"
 }

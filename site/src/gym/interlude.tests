@@ -1,7 +1,6 @@
-import json
 import test_tabs { BrowserTab, css }
 import ../rules/players { play_clumsily }
-import ../steps { gym, open_phone, settle }
+import ../steps { gym, load, open_phone, save, settle, use_few_frames }
 
 with test_tabs
 
@@ -15,7 +14,7 @@ test "a short phone opens with the title and the gym in view, and keeps the gym 
   (width, height) = each((360, 640), (390, 664))
   (address, uses_enter) = (each("/", "/?course=417"), each(true, false))
   tab = open_phone(width, height, address: address)
-  tab.set_frame_rate(4)
+  use_few_frames(tab)
   settle()
   expect is_in_view(tab, css("h1"), height) and is_in_view(tab, gym(), height)
   if uses_enter {
@@ -29,11 +28,6 @@ test "a short phone opens with the title and the gym in view, and keeps the gym 
   expect tab.count(css(".figure.lanky.pip")) == 1 and is_in_view(tab, gym(), height)
 }
 
-fn load_game(tab: BrowserTab, crossings: Int, address: Str = "/") {
-  tab.store(:tab, "history", json.encode(play_clumsily(crossings).history))
-  tab.visit(address)
-}
-
 // Every way that the opening card comes up.
 type Arrival =
   | plainly
@@ -45,7 +39,7 @@ type Arrival =
   | by_link_over_game
 
 fn arrive(tab: BrowserTab, arrival: Arrival) {
-  tab.store(:tab, "history", none)
+  save(tab, none)
   match arrival {
     :plainly => tab.visit("/")
     :by_link => tab.visit("/?course=417")
@@ -57,18 +51,18 @@ fn arrive(tab: BrowserTab, arrival: Arrival) {
       tab.reload()
     }
     :starting_over => {
-      load_game(tab, 1)
+      load(tab, play_clumsily(1).history)
       tab.tap("Start over")
     }
     :playing_again => {
-      load_game(tab, 6)
+      load(tab, play_clumsily(6).history)
       tab.tap("Play again")
     }
-    :by_link_over_game => load_game(tab, 1, address: "/?course=417")
+    :by_link_over_game => load(tab, play_clumsily(1).history, address: "/?course=417")
   }
 
   if tab.is_visible("Tear it up") { tab.press_in("Tear it up", "enter") }
-  tab.set_frame_rate(4)
+  use_few_frames(tab)
   settle()
 }
 
@@ -87,8 +81,7 @@ test "however far the page has been scrolled, each crossing begins with the whol
   set_time_limit(5m)
   tab = open_phone(320, 480)
   for (crossings, scrolled) in [(0, 150.0), (0, 300.0), (0, 900.0), (1, 200.0), (2, 900.0)] {
-    load_game(tab, crossings)
-    tab.set_frame_rate(4)
+    load(tab, play_clumsily(crossings).history)
     tab.scroll_by(css("#story"), 0.0, -2000.0)
     tab.scroll_by(css("h1"), 0.0, scrolled)
     tab.press("enter")

@@ -48,7 +48,11 @@ pub fn cross(edit exam: Exam) {
 }
 
 // A game so far: what the player did, and what came of it without any replay.
-pub data Playthrough { history: History = History {}, exam: Exam = Exam() }
+pub data Playthrough { history: History, exam: Exam }
+
+fn Playthrough.new(number: CourseNumber?) -> Playthrough {
+  Playthrough { history: History { course: number }, exam: Exam(course_for(number)) }
+}
 
 fn Playthrough.call_next(edit self) {
   @history.turns.push(:called_next)
@@ -60,11 +64,19 @@ fn Playthrough.point(edit self, pointed: Spot) {
   _ = @exam.point(pointed)
 }
 
+// Pip crosses this course without a fall.
+pub fn play_first_crossing(number: CourseNumber) -> Playthrough {
+  var game = Playthrough(number)
+  game.call_next()
+  while game.exam.phase == :crossing { game.point(next_point(game.exam)) }
+  game
+}
+
 // Pip falls once at the start of each crossing, and Greta three times. The lanky body also goes
 // back to a charged mat, so that Pip starts both crossings of the last round. So neither pupil's
 // figures are the same as the other's, or as either body's.
 pub fn play_clumsily(crossings: Int) -> Playthrough {
-  var game = Playthrough {}
+  var game = Playthrough(none)
   for _ in 0..crossings {
     game.call_next()
     falls = if game.exam.pupil() == :pip { 1 } else { 3 }
@@ -88,7 +100,7 @@ pub fn play_clumsily(crossings: Int) -> Playthrough {
 
 // The ordinary test, until someone first stands on a piece of this kind.
 pub fn play_until_on(kind: Kind) -> Playthrough {
-  var game = Playthrough {}
+  var game = Playthrough(none)
   while game.exam.phase != :crossing or game.exam.footing.kind != kind {
     if game.exam.phase == :crossing { game.point(next_point(game.exam)) } else { game.call_next() }
   }
@@ -98,8 +110,7 @@ pub fn play_until_on(kind: Kind) -> Playthrough {
 
 // A whole game in which every other point is at random, even into the walls.
 pub fn play_wildly(seed: Int, number: CourseNumber? = none) -> Playthrough {
-  var game = Playthrough { history: History { course: number }, exam: Exam(course_for(number)) }
-  var dice = random.new(seed)
+  var game = Playthrough(number), dice = random.new(seed)
   while not game.exam.is_over() {
     if game.exam.phase != :crossing { game.call_next() }
     way = Spot { x: dice.below(1001) - 500, y: dice.below(1001) - 500 }
