@@ -1,4 +1,5 @@
 import test_tabs { css, open_tab }
+import ./boxes { is_within, window_of }
 import ./rules/course { Round, ordinary_test }
 import ./rules/exam { Exam }
 import ./rules/players { play_clumsily }
@@ -83,8 +84,7 @@ test "a phone shows the whole gym either way up, and has room to cross it" {
   tab = begin()
   tab.resize(844, 390)
   settle()
-  box = tab.bounding_box(gym())
-  expect box.y + box.height <= 390.0
+  expect is_within(tab.bounding_box(gym()), window_of(844, 390))
 
   tab.resize(390, 750)
   settle()

@@ -1,4 +1,5 @@
 import test_tabs { BrowserTab, css, open_tab }
+import ../boxes { is_within_width, window_of }
 import ../rules/history { History }
 import ../rules/players { play_wildly }
 import ../steps { begin, begin_course, resume, settle }
@@ -85,9 +86,9 @@ test "a browser that won't copy shows the whole link, by keyboard and at any wid
     tab.resize(width, 640)
     card = tab.bounding_box(css(".report"))
     parts = tab.bounding_boxes(css(".masthead :is(small, button, .address, h2)"))
-    expect parts.size == 5 and 0.0 <= card.x and card.x + card.width <= F64(width)
+    expect parts.size == 5 and is_within_width(card, window_of(width, 640))
     for part in parts {
-      expect card.x <= part.x and part.x + part.width <= card.x + card.width
+      expect is_within_width(part, card)
       expect parts.count(other => other.overlaps(part)) == 1
     }
 

@@ -1,15 +1,14 @@
 import test_tabs { BrowserTab, css }
+import ../boxes { is_within_width }
 import ../rules/history { History, Turn }
 import ../rules/players { play_clumsily }
 import ../steps { begin, resume, send }
 
 with test_tabs
 
-// Each match lies within the card's width, and there are this many.
-fn expect_in_view(tab: BrowserTab, target: Str, count: Int) {
+fn count_within_card(tab: BrowserTab, target: Str) -> Int {
   card = tab.bounding_box(css(".report"))
-  boxes = tab.bounding_boxes(target)
-  expect boxes.count(box => card.x <= box.x <= card.x + card.width - box.width) == count
+  tab.bounding_boxes(target).count(box => is_within_width(box, card))
 }
 
 test "a phone shows all seven facts of a jump" {
@@ -20,7 +19,7 @@ test "a phone shows all seven facts of a jump" {
   tab.click("Report card")
   expect tab.texts(css("tbody tr > *"))
     == ["1", "Pip", "Greta’s legs", "3.20 m", "1.42 m", "1.78 m", "Hit the wall"]
-  expect_in_view(tab, css("tbody tr > *"), 7)
+  expect count_within_card(tab, css("tbody tr > *")) == 7
 
   // A card draws each cell's data-label beside it.
   distances =
@@ -29,7 +28,7 @@ test "a phone shows all seven facts of a jump" {
 }
 
 fn expect_nothing_to_the_side(tab: BrowserTab, rows: Int) {
-  expect_in_view(tab, css("tbody tr > *"), rows * 7)
+  expect count_within_card(tab, css("tbody tr > *")) == rows * 7
   for box in ["html", ".report", ".data-table"] { expect not tab.overflows_horizontally(css(box)) }
 }
 
@@ -58,8 +57,8 @@ test "a table of many pages still fits the narrowest phone" {
   tab.click("Report card")
   for _ in 0..6 {
     expect_nothing_to_the_side(tab, 25)
-    expect_in_view(tab, "Previous page", 1)
-    expect_in_view(tab, "Next page", 1)
+    expect count_within_card(tab, "Previous page") == 1
+    expect count_within_card(tab, "Next page") == 1
     tab.click("Next page")
   }
 }

@@ -1,4 +1,5 @@
-import test_tabs { BoundingBox, BrowserTab, css, open_tab }
+import test_tabs { BrowserTab, css, open_tab }
+import ../boxes { is_within }
 import ../rules/course { Round }
 import ../rules/exam { Entry }
 import ../rules/flights { Flight, flights_in }
@@ -203,11 +204,6 @@ fn expect_landings(tab: BrowserTab, plan: Str, entries: [Entry]) {
       expect attributes(tab, "{landing} .actual", ["cx", "cy"]) == "{actual.x} {actual.y}"
     }
   }
-}
-
-fn is_within(inner: BoundingBox, outer: BoundingBox) -> Bool {
-  outer.x <= inner.x <= outer.x + outer.width - inner.width
-    and outer.y <= inner.y <= outer.y + outer.height - inner.height
 }
 
 test "a jump that's aimed at the back wall has its ring on its own floor plan" {

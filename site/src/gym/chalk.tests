@@ -1,4 +1,5 @@
 import test_tabs { BrowserTab, css, open_tab }
+import ../boxes { is_within }
 import ../steps { gym, hover, send, swap_bodies, view_box }
 
 with test_tabs
@@ -11,8 +12,7 @@ fn expect_words_whole(tab: BrowserTab) {
   frame = tab.bounding_box(gym())
   shapes = tab.bounding_boxes(css("#gym :is(path, rect, circle, ellipse, text):not(pattern *)"))
   for box in tab.bounding_boxes(css(wording)) {
-    expect frame.x <= box.x and box.x + box.width <= frame.x + frame.width
-    expect frame.y <= box.y and box.y + box.height <= frame.y + frame.height
+    expect is_within(box, frame)
     at = shapes.find(box) else panic("a text is one of the shapes")
     expect shapes[at + 1..].filter(later => later.overlaps(box)) == []
     if tab.count(css(".forecast")) == 1 {

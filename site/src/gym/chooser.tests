@@ -1,5 +1,6 @@
 import json
 import test_tabs { css, open_tab, role }
+import ../boxes { is_within }
 import ../rules/history { History }
 import ../rules/players { play_clumsily, play_wildly }
 import ../steps { begin_course, feet, heading, resume, save, send, swap_bodies }
@@ -127,7 +128,7 @@ test "none of the opening card is cut off, whatever the window" {
   ] {
     tab.resize(width, height)
     (stage, card) = (tab.bounding_box(css(".stage")), tab.bounding_box(css(".interlude")))
-    expect stage.y <= card.y and card.y + card.height <= stage.y + stage.height
+    expect is_within(card, stage)
     expect not tab.overflows_horizontally(css(".stage"))
   }
 }

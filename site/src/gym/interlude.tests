@@ -1,13 +1,9 @@
 import test_tabs { BrowserTab, css }
+import ../boxes { is_within, window_of }
 import ../rules/players { play_clumsily }
 import ../steps { gym, load, open_phone, save, settle, use_few_frames }
 
 with test_tabs
-
-fn is_in_view(tab: BrowserTab, target: Str, window_height: Int) -> Bool {
-  box = tab.bounding_box(target)
-  0.0 <= box.y and box.y + box.height <= F64(window_height)
-}
 
 test "a short phone opens with the title and the gym in view, and keeps the gym as the game begins" {
   set_time_limit(120s)
@@ -16,7 +12,10 @@ test "a short phone opens with the title and the gym in view, and keeps the gym 
   tab = open_phone(width, height, address: address)
   use_few_frames(tab)
   settle()
-  expect is_in_view(tab, css("h1"), height) and is_in_view(tab, gym(), height)
+  for part in [css("h1"), gym()] {
+    expect is_within(tab.bounding_box(part), window_of(width, height))
+  }
+
   if uses_enter {
     tab.press("enter")
   } else {
@@ -25,7 +24,8 @@ test "a short phone opens with the title and the gym in view, and keeps the gym 
   }
 
   settle()
-  expect tab.count(css(".figure.lanky.pip")) == 1 and is_in_view(tab, gym(), height)
+  expect tab.count(css(".figure.lanky.pip")) == 1
+  expect is_within(tab.bounding_box(gym()), window_of(width, height))
 }
 
 // Every way that the opening card comes up.
@@ -73,7 +73,8 @@ test "however the opening card comes up on an upright phone, the page is at its 
   for arrival in Arrival.all {
     arrive(tab, arrival)
     expect (arrival, tab.bounding_box(css("html")).y) == (arrival, 0.0)
-    expect is_in_view(tab, gym(), height) and tab.is_focused("Swap bodies")
+    expect is_within(tab.bounding_box(gym()), window_of(width, height))
+    expect tab.is_focused("Swap bodies")
   }
 }
 
@@ -86,6 +87,7 @@ test "however far the page has been scrolled, each crossing begins with the whol
     tab.scroll_by(css("h1"), 0.0, scrolled)
     tab.press("enter")
     settle()
-    expect tab.count(css(".interlude")) == 0 and is_in_view(tab, gym(), 480)
+    expect tab.count(css(".interlude")) == 0
+    expect is_within(tab.bounding_box(gym()), window_of(320, 480))
   }
 }
