@@ -3,7 +3,7 @@ import json
 import test_tabs { BrowserTab, css, open_blank_tab, open_tab, wait }
 import ./gym/picture { project }
 import ./rules/exam { Exam }
-import ./rules/history { History }
+import ./rules/history { History, Turn }
 import ./rules/players
 import ./rules/spot { Spot }
 
@@ -48,6 +48,14 @@ pub fn open_phone(width: Int, height: Int, address: Str = "/") -> BrowserTab {
 // just as one in the browser's cache wouldn't.
 pub fn save(tab: BrowserTab, game: History?) {
   tab.store(:tab, "history", game.map(history => json.encode(history)), is_heard: false)
+}
+
+pub fn saved_game(tab: BrowserTab) -> History {
+  json.decode<History>(tab.stored(:tab, "history") else "")
+}
+
+pub fn moves_made(tab: BrowserTab) -> List<Turn> {
+  saved_game(tab).turns.filter(turn => turn != :called_next)
 }
 
 pub fn load(tab: BrowserTab, game: History?, address: Str = "/") {
