@@ -2,8 +2,8 @@
 import random
 import ./course { CourseNumber, Kind, Piece }
 import ./exam { Exam }
-import ./fairness
 import ./history { History }
+import ./route_player { point_along, route_of }
 import ./sports_day { course_for }
 import ./spot { Spot }
 
@@ -20,7 +20,7 @@ pub fn corrected(exam: Exam, goal: Spot) -> Spot {
 
 // Where to point next, so as to visit every piece in turn.
 pub fn next_point(exam: Exam) -> Spot {
-  if exam.course.number is not none { return fairness.next_point(exam) }
+  if exam.course.number is not none { return point_along(route_of(exam), exam) }
   pieces = exam.layout().pieces
   goal = pieces[(pieces.find(exam.footing) else panic("she's off the course")) + 1]
   pointed = corrected(exam, goal.center)
