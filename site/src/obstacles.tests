@@ -118,6 +118,15 @@ test "she can clear the hurdle and hit the wall" {
   expect key(tab) == ["hit the wall, shown as far as she would have gone"]
 }
 
+test "she can clear the hurdle backward and hit the wall behind the start" {
+  tab = after([(400, 366), (450, 366), (480, 330), (100, 330)])
+  expect coachs_line(tab) == "Pip meant 3.66 m and would have gone 4.78 m. Hit the wall."
+  expect_came_down(tab, "pip", "0 389", "Hit the wall.")
+  expect tab.texts(css("tbody tr"))[2] == "3 Pip Greta’s legs 3.66 m 4.69 m 1.16 m Hit the wall"
+  expect tab.count(css(".pip .distances .wall")) == 2
+  expect key(tab) == ["hit the hurdle or the wall, shown as far as she would have gone"]
+}
+
 test "her key lists all that she has hit" {
   tab = after([(480, 100), (400, 366), (700, 340)])
   tab.click("Report card")

@@ -72,14 +72,39 @@ test "her flight is seen to clear each obstacle, or to hit it, as the rules say"
   }
 }
 
-test "she drops from where she hit the banner, and hops the hurdle on her way back" {
-  var state = Exam(course_for(1))
+// On course 1, she's sent to each of these spots in turn. This is how the last move is acted out.
+fn script_after(points: [(Int, Int)]) -> List<Act> {
+  var state = Exam(course_for(1)), script = List<Act>()
   state.call_next()
-  move = state.foresee(Spot { x: 700, y: 340 })
-  script = leading_to(move, state.layout().obstacles) + following(move, state.layout().obstacles)
-  lifts = script.map(
-    act => [0.0, 1.0].map(at => act.stance(at, :pip, state.place).lift.to_fixed(0)).join("-")
-  )
-  expect lifts == ["0-0", "0-78", "78-0", "0-0", "0-0"]
-  expect script[4].stance((675.0 - 380.0) / (675.0 - 270.0), :pip, state.place).lift > 60.0
+  for (x, y) in points {
+    move = state.point(Spot { x, y }) else panic("she's crossing")
+    script = leading_to(move, state.layout().obstacles) + following(move, state.layout().obstacles)
+  }
+
+  script
+}
+
+// How high she is as each act begins and ends.
+fn lifts_in(script: [Act]) -> List<Text> {
+  script.map(act => [0.0, 1.0].map(at => act.stance(at, :pip, Spot {}).lift.to_fixed(0)).join("-"))
+}
+
+test "she drops from where she hit the banner, and hops the hurdle on her way back" {
+  script = script_after([(700, 340)])
+  expect lifts_in(script) == ["0-0", "0-78", "78-0", "0-0", "0-0"]
+  expect script[4].stance((675.0 - 380.0) / (675.0 - 270.0), :pip, Spot {}).lift > 60.0
+}
+
+test "past a hurdle, the wall behind the start stops her in the air, and she drops" {
+  script = script_after([(400, 366), (450, 366), (480, 330), (100, 330)])
+  expect script[..] is [:crouching(_), :soaring(_), :dropping(_), :sprawling(_), :returning(_, _)]
+  expect lifts_in(script) == ["0-0", "0-9", "9-0", "0-0", "0-0"]
+  expect script[3].stance(0.0, :pip, Spot {}).ground.on_floor() == Spot { x: 0, y: 389 }
+}
+
+test "past a hurdle, the back wall lets her fly her whole arc down to the floor" {
+  script = script_after([(480, 100)])
+  expect script[..] is [:crouching(_), :soaring(_), :sprawling(_), :returning(_, _)]
+  expect lifts_in(script) == ["0-0", "0-0", "0-0", "0-0"]
+  expect script[2].stance(0.0, :pip, Spot {}).ground.on_floor() == Spot { x: 523, y: 0 }
 }

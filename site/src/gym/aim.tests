@@ -1,6 +1,6 @@
 import test_tabs { css }
 import ../rules/history { Turn }
-import ../steps { attributes, begin, feet, gym, hover, moves_made, send, settle }
+import ../steps { attributes, begin, coachs_line, feet, gym, hover, moves_made, send, settle }
 
 with test_tabs
 
@@ -51,6 +51,22 @@ test "the keyboard aims and jumps" {
   tab.press("enter")
   settle()
   expect feet(tab) == "520 439"
+}
+
+// README.md gives this as a player's first jump.
+test "Space brings up the target and then jumps, and an arrow with Ctrl isn't for the gym" {
+  tab = begin()
+  for key in ["space", "ctrl+left"] {
+    tab.press(key)
+    expect tab.texts(css(".reticle")) == ["Jump 2.00 m"]
+  }
+
+  for _ in 0..4 { tab.press("left") }
+  expect tab.texts(css(".reticle")) == ["Jump 1.60 m"]
+  tab.press("space")
+  settle()
+  expect coachs_line(tab) == "Pip meant 1.60 m and went 2.55 m. Landed on the mat."
+  expect tab.texts(css(".pip .learning")) == ["20% used to them"]
 }
 
 test "a finger slides to aim, and she jumps when it lifts, but not if it's interrupted" {

@@ -1,8 +1,32 @@
 import test_tabs { BrowserTab, css, open_tab }
 import ../boxes { is_within }
-import ../steps { gym, hover, send, swap_bodies, view_box }
+import ../steps { attributes, begin, gym, hover, send, swap_bodies, view_box }
 
 with test_tabs
+
+test "a run has a target and a tick, but no arc, reach or warning" {
+  tab = begin()
+  tab.click("Show where she’ll land")
+  hover(tab, 100, 340)
+  expect tab.texts(css(".forecast, .reticle")) == ["✓", "Run"]
+  expect attributes(tab, ".reticle", ["transform"]) == "translate(100 469)"
+  expect attributes(tab, ".forecast", ["transform"]) == "translate(45 496)"
+  expect tab.count(css(".arc, .reach, .warning")) == 0
+}
+
+test "a jump has an arc, and one that's flat out has her reach too" {
+  tab = begin(address: "/?course=1")
+  tab.click("Show where she’ll land")
+  hover(tab, 430, 340)
+  expect tab.count(css(".arc")) == 1 and tab.count(css(".reach")) == 0
+  hover(tab, 900, 340)
+  expect tab.texts(css(".forecast, .reticle, .warning"))
+    == ["✕", "Flat out: 3.20 m", "39 cm too high"]
+  expect attributes(tab, ".reticle", ["transform"]) == "translate(590 469)"
+  expect attributes(tab, ".forecast", ["transform"]) == "translate(675 420.4)"
+  expect attributes(tab, ".arc", ["d"]) == "M270 469Q430 309 590 469"
+  expect attributes(tab, ".reach", ["cx", "cy", "rx", "ry"]) == "270 469 320 192"
+}
 
 const wording = ".reticle text, .warning"
 

@@ -2,7 +2,7 @@ import test_tabs { BrowserTab, css }
 import ../rules/history { History, Turn }
 import ../rules/players { play_until_on }
 import ../rules/sports_day { course_for }
-import ../steps { begin, feet, gym, hover, measure, resume, send, settle }
+import ../steps { attributes, begin, feet, gym, hover, measure, resume, send, settle }
 
 with test_tabs
 
@@ -29,6 +29,20 @@ test "a click on the side of her vaulting box is a run, which outlasts a reload"
     expect tab.texts(css(".pip .tally")) == ["7 jumps, 2 stars, 0 falls"]
     tab.reload()
   }
+}
+
+test "the top 8 cm of her bench's side is the very spot, the rest is its edge, and a leg is floor" {
+  set_time_limit(120s)
+  tab = begin()
+  for (x, y) in way_to_the_box[..4] { send(tab, x, y) }
+  expect feet(tab) == "1089 481.6"
+
+  // These are 411 and 405 cm across the gym.
+  for (y, target) in [(411, "translate(998 511.6)"), (419, "translate(998 508)")] {
+    expect label_at(tab, 998, y) == "Run" and attributes(tab, ".reticle", ["transform"]) == target
+  }
+
+  expect label_at(tab, 998, 440) == "Jump 1.21 m"
 }
 
 test "the start mat's side is a run, and its shadow is floor" {
