@@ -3,7 +3,7 @@ import ./rules/history { History }
 import ./rules/players { play_clumsily }
 import ./rules/sports_day { course_for }
 import ./steps { begin, begin_course, coachs_line, feet, gym, heading, measure, resume, save, send }
-import ./steps { swap_bodies }
+import ./steps { saved_game, swap_bodies }
 
 with test_tabs
 
@@ -80,6 +80,27 @@ test "the player may take the ordinary test instead" {
   expect feet(tab) == "481 469" and heading(tab) == "Round 1 of 3: Borrowed legs"
 }
 
+test "a link's number is still there after a look at the ordinary test" {
+  tab = open_tab("/?course=417")
+  tab.click("Ordinary test")
+  tab.click("Sports day")
+  expect tab.value("Course number") == "417"
+  expect heading(tab) == "Course 417 · Round 1 of 3: Borrowed legs"
+}
+
+test "a link's blank is refused whenever sports day is chosen, until the player types over it" {
+  tab = open_tab("/?course=")
+  expect tab.texts(role(:alert)) == [refusal]
+  tab.click("Ordinary test")
+  expect tab.count(role(:alert)) == 0
+  tab.click("Sports day")
+  expect tab.texts(role(:alert)) == [refusal]
+  for typed in ["5", ""] { tab.type("Course number", typed) }
+  expect tab.count(role(:alert)) == 0
+  tab.click("Swap bodies")
+  expect tab.texts(role(:alert)) == [refusal] and tab.is_focused("Course number")
+}
+
 test "a game that began from a link outlasts a reload and Back, with no question" {
   tab = open_tab("/?course=417")
   expect tab.address() == "/"
@@ -114,6 +135,16 @@ test "a link asks before it tears up a game, and no keeps the game" {
     expect tab.stored(:tab, "history") == saved and feet(tab) == before
     tab.reload()
   }
+}
+
+// Back can bring up a page from the browser's cache with its question still open.
+test "no shows the game as it is now, if it has moved on while the question was open" {
+  tab = resume(History { turns: [:called_next] })
+  tab.visit("/?course=417")
+  later = play_clumsily(1).history
+  save(tab, later)
+  tab.click("Cancel")
+  expect tab.is_visible("Pip is across!") and saved_game(tab) == later
 }
 
 test "yes leads from any game to the link's opening card, even if nothing can be saved" {

@@ -1,5 +1,5 @@
 import json
-import test_tabs { css, open_tab, role }
+import test_tabs { BrowserTab, css, open_tab, role }
 import ../boxes { is_within }
 import ../rules/history { History }
 import ../rules/players { play_clumsily, play_wildly }
@@ -107,6 +107,39 @@ test "an opening card that has missed a later choice shows it before beginning" 
   save(tab, History { course: 7 })
   tab.click("Swap bodies")
   expect tab.is_checked("Sports day") and tab.value("Course number") == "7"
+}
+
+test "an opening card that has fallen behind catches up, even if its number is refused" {
+  tab = open_tab("/?course=abc")
+  save(tab, play_clumsily(1).history)
+  tab.click("Swap bodies")
+  expect tab.is_visible("Pip is across!")
+}
+
+fn refuses_blank(tab: BrowserTab) -> Bool {
+  tab.type("Course number", "")
+  tab.count(role(:alert)) == 1
+}
+
+test "once the player has tried to begin, a blank is refused for as long as that card is up" {
+  set_time_limit(120s)
+  tab = open_tab("/")
+  tab.click("Sports day")
+  expect not refuses_blank(tab)
+  tab.click("Swap bodies")
+  tab.click("Surprise me")
+  expect refuses_blank(tab)
+
+  // This click only brings the card up to date.
+  save(tab, History { course: 7 })
+  tab.click("Swap bodies")
+  expect tab.value("Course number") == "7" and refuses_blank(tab)
+
+  tab.type("Course number", "7")
+  swap_bodies(tab)
+  tab.click("Start over")
+  tab.click("Tear it up")
+  expect not refuses_blank(tab)
 }
 
 test "a course can be chosen when nothing can be saved" {
