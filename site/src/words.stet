@@ -1,9 +1,10 @@
 // How measurements and events are put to the player.
 import ./rules/exam { Entry }
 import ./rules/legs { Body, Legs }
-import ./rules/obstacle { Barrier, Hit }
+import ./rules/obstacle { Hit }
 import ./rules/pair { Jump, Pupil }
 import ./rules/report { Tally }
+import ./rules/stop { StopKind }
 
 // Errors below these are too small to be worth correcting for.
 const noticeable_percent = 5
@@ -42,12 +43,12 @@ pub fn advice(habit: Legs, legs: Legs) -> Text {
 }
 
 pub fn outcome(entry: Entry) -> Text {
-  claim (result == "Hit the wall") == entry.jump.hits_wall()
-  claim (result == "Hit the hurdle") == entry.jump.hits(:hurdle)
-  claim (result == "Hit the banner") == entry.jump.hits(:banner)
+  spec stop = entry.jump.stop
+  claim (result == "Hit the wall") == (stop is some(:wall))
+  claim (result == "Hit the hurdle") == (stop is some(:obstacle(hit)) and hit.obstacle.kind == :hurdle)
+  claim (result == "Hit the banner") == (stop is some(:obstacle(hit)) and hit.obstacle.kind == :banner)
 
-  if entry.jump.hit is some(hit) { return "Hit the {hit.obstacle.kind.name}" }
-  if entry.jump.hits_wall() { return "Hit the wall" }
+  if entry.jump.stopped_by() is some(thing) { return "Hit the {thing.name}" }
   kind = entry.surface else return "Fell on the floor"
   if entry.has_star { "Won a star" } else { "Landed on the {kind.noun}" }
 }
@@ -55,7 +56,7 @@ pub fn outcome(entry: Entry) -> Text {
 pub fn commentary(entry: Entry) -> Text {
   jump = entry.jump
   verb = if jump.is_stopped() { "would have gone" } else { "went" }
-  detail = if jump.hit is some(hit) { ", {shortfall(hit)}" } else { "" }
+  detail = if jump.hit() is some(hit) { ", {shortfall(hit)}" } else { "" }
   "{jump.pupil.title} meant {meters(jump.intended_length())} and {verb} "
     + "{meters(jump.unhindered_length())}. {outcome(entry)}{detail}."
 }
@@ -66,9 +67,8 @@ pub fn shortfall(hit: Hit) -> Text {
 
 // All that has stopped these jumps, as in "the hurdle or the wall". It's none if nothing has.
 pub fn things_hit(jumps: [Jump]) -> Text? {
-  var things =
-    Barrier.all.filter(kind => jumps.any(jump => jump.hits(kind))).map(kind => "the {kind.name}")
-  if jumps.any(jump => jump.hits_wall()) { things.push("the wall") }
+  met = jumps.filter_map(jump => jump.stopped_by())
+  var things = StopKind.all.filter(kind => met.has(kind)).map(kind => "the {kind.name}")
   last = try things.pop()
   if things.is_empty() { last } else { "{things.join(", ")} or {last}" }
 }

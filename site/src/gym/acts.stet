@@ -35,8 +35,18 @@ fn flight(jump: Jump, obstacles: [Obstacle]) -> List<Act> {
     return [:flying(jump)]
   }
 
-  is_cut_short = jump.hit is not none or jump.actual.x != jump.unhindered.x
-  if is_cut_short { [:soaring(jump), :dropping(jump)] } else { [:soaring(jump)] }
+  if is_stopped_in_the_air(jump) { [:soaring(jump), :dropping(jump)] } else { [:soaring(jump)] }
+}
+
+// As she soars, her height goes by how far along the gym she is. A wall at either end cuts that
+// short, and leaves her with a way to drop. The back wall and the near side only turn her aside, so
+// she still flies her whole arc down to the floor.
+fn is_stopped_in_the_air(jump: Jump) -> Bool {
+  match jump.stop {
+    some(:obstacle(_)) => true
+    some(:wall) => share_flown(jump) < 1.0
+    none => false
+  }
 }
 
 // What's seen afterward.

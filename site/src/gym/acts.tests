@@ -63,7 +63,7 @@ test "her flight is seen to clear each obstacle, or to hit it, as the rules say"
         :banner => (head_height(jump.body, seen) - 240.0, 1.0)
       }
 
-      if jump.hit is some(hit) and hit.obstacle == obstacle {
+      if jump.hit() is some(hit) and hit.obstacle == obstacle {
         expect F64(hit.by - 1) - within < out < F64(hit.by) + within
       } else {
         expect out < within

@@ -51,7 +51,7 @@ pub view Target(pointed: Spot, shows_landing: Bool) {
     :leap(entry) => {
       jump = entry.jump
       verb = if jump.intended == pointed { "Jump" } else { "Flat out:" }
-      warning = jump.hit.map(shortfall)
+      warning = jump.hit().map(shortfall)
       outcome = Outcome { spot: jump.actual, is_safe: entry.surface is not none, warning }
       <Marks
         target={jump.intended}

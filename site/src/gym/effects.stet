@@ -20,7 +20,7 @@ pub view Effects(act: Act, progress: F64) {
   match act {
     :landing(entry) => <Celebration entry={entry} progress={progress}/>
     :sprawling(jump) => <Dust at={project(jump.actual)} progress={progress}/>
-    :dropping(jump) => if jump.hit is some(hit) {
+    :dropping(jump) => if jump.hit() is some(hit) {
       <Dust at={project(jump.actual).raised(F64(hit.obstacle.kind.height))} progress={progress}/>
     }
     else => {}

@@ -145,7 +145,8 @@ test "every jump of a wild sports day ends as it does when it's followed step by
   for flight in flights_in(play_wildly(seed, number: number).exam) {
     (entry, jump) = (flight.entry, flight.entry.jump)
     expect flight.crash
-      == jump.hit.map(hit => Crash { thing: hit.obstacle.kind.name, by: hit.by, at: jump.actual })
+      == jump.hit().map(hit => Crash { thing: hit.obstacle.kind.name, by: hit.by, at: jump.actual })
+    expect flight.stopped_by() == jump.stopped_by().map(kind => Text(kind.name))
     if flight.crash is none { expect jump.actual == flight.end.kept_in_gym() }
     if flight.is_stopped() { expect entry.surface is none and not entry.has_star }
   }

@@ -55,7 +55,7 @@ fn after_practice(jumps: Int) -> Pair {
   var pair = Pair()
   pair.swap()
   for _ in 0..jumps {
-    for body in Body.all { _ = pair.jump(body, Spot {}, Spot { x: 100 }) }
+    for body in Body.all { _ = pair.jump(body, Spot {}, Spot { x: 100 }, []) }
   }
 
   pair
@@ -68,7 +68,7 @@ fn can_run_up(hop: Hop, footing: Piece, pair: Pair, body: Body, outward: Spot) -
     if is_at_takeoff(place, hop) { return true }
     (from, aimed) = (place, point_for(hop, pair, body, footing, place))
     ends = slips.map(slip => {
-      footing.end_of_run(from, from.way_to(pair.foresee(body, from, aimed.plus(slip)).actual))
+      footing.end_of_run(from, from.way_to(pair.foresee(body, from, aimed.plus(slip), []).actual))
     })
 
     place = ends.max_by(end => end.way_to(hop.takeoff).length()) else panic("there are no slips")

@@ -1,7 +1,8 @@
 // The two pupils: who is in which body, what each has learned, and every jump that they've made.
 import ./legs { Body, Legs, learn, misjudge }
-import ./obstacle { Barrier, Hit, Obstacle, first_hit, is_first_hit }
+import ./obstacle { Hit, Obstacle, first_hit, is_first_hit }
 import ./spot { Spot, gym_depth, gym_length }
+import ./stop { Stop, StopKind }
 
 pub table Pupil | title: Str | own_body: Body {
   pip           | "Pip"      | :tiny
@@ -9,7 +10,7 @@ pub table Pupil | title: Str | own_body: Body {
 }
 
 // `intended` is where the pupil meant to land, `unhindered` is where she would have with nothing in
-// her way, and `actual` is where she did. `hit` is the obstacle that stopped her.
+// her way, and `actual` is where she did. `stop` is what was in her way.
 pub data Jump {
   pupil: Pupil,
   body: Body,
@@ -17,8 +18,10 @@ pub data Jump {
   intended: Spot,
   unhindered: Spot,
   actual: Spot,
-  hit: Hit? = none,
+  stop: Stop? = none,
 }
+  // Only an obstacle can stop her just where she was coming down anyway.
+  where stop is some(:obstacle(_)) or (stop is none) == (actual == unhindered)
 
 pub fn Jump.intended_length(self) -> Int { @takeoff.way_to(@intended).length() }
 
@@ -31,11 +34,14 @@ pub fn Jump.unhindered_length(self) -> Int {
   @takeoff.way_to(@unhindered).length()
 }
 
-pub fn Jump.hits_wall(self) -> Bool { @hit is none and @actual != @unhindered }
+pub fn Jump.is_stopped(self) -> Bool { @stop is not none }
 
-pub fn Jump.hits(self, kind: Barrier) -> Bool { @hit is some(hit) and hit.obstacle.kind == kind }
+pub fn Jump.stopped_by(self) -> StopKind? { @stop.map(stop => stop.kind()) }
 
-pub fn Jump.is_stopped(self) -> Bool { @hit is not none or @hits_wall() }
+// This is none unless it was an obstacle that stopped her.
+pub fn Jump.hit(self) -> Hit? {
+  if @stop is some(:obstacle(hit)) { hit } else { none }
+}
 
 pub fn Jump.miss(self) -> Int { @intended.way_to(@actual).length() }
 
@@ -93,13 +99,7 @@ pub fn Pair.swap(edit self) {
 }
 
 // The jump that this body would make. She never tries for more than she believes she can reach.
-pub fn Pair.foresee(
-  self,
-  body: Body,
-  takeoff: Spot,
-  pointed: Spot,
-  obstacles: [Obstacle] = [],
-) -> Jump {
+pub fn Pair.foresee(self, body: Body, takeoff: Spot, pointed: Spot, obstacles: [Obstacle]) -> Jump {
   claim result.body == body and result.pupil == @pupil_in(body) and result.takeoff == takeoff
 
   // She means to land where the player points, or as far toward it as her own habit allows.
@@ -113,25 +113,29 @@ pub fn Pair.foresee(
 
   // The first obstacle that she fails stops her, which depends only on her flight and her body.
   spec end = result.unhindered
-  claim is_first_hit(result.hit, obstacles, body, takeoff, end)
-  claim if result.hit is some(hit) {
+  claim is_first_hit(result.hit(), obstacles, body, takeoff, end)
+  claim if result.stop is some(:obstacle(hit)) {
     result.actual == hit.obstacle.crossing(takeoff, end).kept_in_gym()
   } else {
     result.actual == end.kept_in_gym()
   }
 
   // Otherwise she hits a wall if she would have come down beyond any side, but not exactly on one.
-  claim result.hits_wall()
-    == (result.hit is none and (end.x < 0 or end.x > gym_length or end.y < 0 or end.y > gym_depth))
+  spec is_beyond = end.x < 0 or end.x > gym_length or end.y < 0 or end.y > gym_depth
+  claim (result.stop is some(:wall)) == (result.stop is not some(:obstacle(_)) and is_beyond)
 
   pupil = @pupil_in(body)
   habit = @habit_of(pupil)
   way = takeoff.way_to(pointed).limited_to(habit.strength)
   unhindered = takeoff.plus(misjudge(way, habit, body.legs))
-  hit = first_hit(obstacles, body, takeoff, unhindered)
-  stop = if hit is some(found) { found.obstacle.crossing(takeoff, unhindered) } else { unhindered }
-  actual = stop.kept_in_gym()
-  Jump { pupil, body, takeoff, intended: takeoff.plus(way), unhindered, actual, hit }
+  free = Jump { pupil, body, takeoff, intended: takeoff.plus(way), unhindered, actual: unhindered }
+  if first_hit(obstacles, body, takeoff, unhindered) is some(hit) {
+    actual = hit.obstacle.crossing(takeoff, unhindered).kept_in_gym()
+    return Jump { ..free, actual, stop: :obstacle(hit) }
+  }
+
+  if unhindered.is_in_gym() { return free }
+  Jump { ..free, actual: unhindered.kept_in_gym(), stop: :wall }
 }
 
 pub fn Pair.jump(
@@ -139,7 +143,7 @@ pub fn Pair.jump(
   body: Body,
   takeoff: Spot,
   pointed: Spot,
-  obstacles: [Obstacle] = [],
+  obstacles: [Obstacle],
 ) -> Jump {
   claim result == (old self).foresee(body, takeoff, pointed, obstacles)
   claim @jumps == old @jumps + [result]

@@ -7,11 +7,12 @@ import ./route_player { point_along, route_of }
 import ./sports_day { course_for }
 import ./spot { Spot }
 
-// Where to point so that she lands on `goal`. It's found by trial, as a person would find it.
+// Where to point so that she lands on `goal`, if no obstacle is in the way. It's found by trial, as
+// a person would find it.
 pub fn corrected(exam: Exam, goal: Spot) -> Spot {
   var pointed = goal
   for _ in 0..12 {
-    jump = exam.pair.foresee(exam.runner, exam.place, pointed)
+    jump = exam.pair.foresee(exam.runner, exam.place, pointed, [])
     pointed = jump.intended.plus(jump.actual.way_to(goal).scaled(2, 3))
   }
 
