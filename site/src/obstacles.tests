@@ -47,7 +47,7 @@ test "hitting the hurdle is one jump and one fall, plotted as far as she would h
   expect attributes(tab, ".distances .mark", ["cx", "cy"]) == "42.56 -67.52"
   expect attributes(tab, ".errors .mark", ["d"]) == "M0 0V-76.7h10.625V0z"
   for mark in [
-    ".distances .mark", ".distances .wall", ".errors .mark", ".errors .wall", ".landing",
+    ".distances .mark", ".distances .stop", ".errors .mark", ".errors .stop", ".landing",
   ] {
     expect tab.name_of(css(mark)) == "Jump 1: {line}"
   }
@@ -123,7 +123,7 @@ test "she can clear the hurdle backward and hit the wall behind the start" {
   expect coachs_line(tab) == "Pip meant 3.66 m and would have gone 4.78 m. Hit the wall."
   expect_came_down(tab, "pip", "0 389", "Hit the wall.")
   expect tab.texts(css("tbody tr"))[2] == "3 Pip Greta’s legs 3.66 m 4.69 m 1.16 m Hit the wall"
-  expect tab.count(css(".pip .distances .wall")) == 2
+  expect tab.count(css(".pip .distances .stop")) == 2
   expect key(tab) == ["hit the hurdle or the wall, shown as far as she would have gone"]
 }
 

@@ -27,7 +27,7 @@ test "flying far too hard into the back wall is plotted as too far" {
   expect_plotted(tab, "pip", "102.4 -162.56", "-76.7")
   expect attributes(tab, ".plan .fall", ["d"]).starts_with("M277 0m")
   for mark in [
-    ".distances .mark", ".distances .wall", ".errors .mark", ".errors .wall", ".landing",
+    ".distances .mark", ".distances .stop", ".errors .mark", ".errors .stop", ".landing",
   ] {
     expect tab.name_of(css(mark)) == "Jump 1: {line}"
   }
@@ -48,7 +48,7 @@ test "coming down exactly on the boundary is an ordinary fall" {
   tab.click("Report card")
   expect tab.texts(css("tbody tr")) == ["1 Pip Greta’s legs 2.18 m 3.47 m 1.40 m Fell on the floor"]
   expect attributes(tab, ".plan .fall", ["d"]).starts_with("M202 0m")
-  expect not tab.has_text(css(".pupils"), "wall") and tab.count(css(".wall")) == 0
+  expect not tab.has_text(css(".pupils"), "wall") and tab.count(css(".stop")) == 0
 }
 
 test "pointing a centimeter farther brings her down on the same spot, but off the wall" {
@@ -58,7 +58,7 @@ test "pointing a centimeter farther brings her down on the same spot, but off th
   tab.click("Report card")
   expect tab.texts(css("tbody tr")) == ["1 Pip Greta’s legs 2.19 m 3.47 m 1.39 m Hit the wall"]
   expect attributes(tab, ".plan .fall", ["d"]).starts_with("M202 0m")
-  expect tab.has_text(css(".pupils"), "wall") and tab.count(css(".wall")) == 2
+  expect tab.has_text(css(".pupils"), "wall") and tab.count(css(".stop")) == 2
 }
 
 test "a jump that would have fallen short anyway is plotted as no shorter for the wall" {

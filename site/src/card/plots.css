@@ -8,9 +8,9 @@ small { margin-bottom: -0.3rem; color: #675e70; font-size: 0.8rem; }
 .mark { fill: #f2b632; stroke: #9a6a00; stroke-width: 0.6; }
 .mark.borrowed { fill: var(--mind); stroke: var(--mind); }
 circle.mark { fill-opacity: 0.8; }
-.wall { fill: #f2b632; stroke: var(--ink); stroke-width: 1.2; }
-.wall.borrowed { fill: var(--mind); }
-.mark:has(+ .wall) { fill-opacity: 0.3; }
+.stop { fill: #f2b632; stroke: var(--ink); stroke-width: 1.2; }
+.stop.borrowed { fill: var(--mind); }
+.mark:has(+ .stop) { fill-opacity: 0.3; }
 
 .plan { border-radius: 8px; background: #eee0c3; }
 .plan rect { fill: #d9d5d8; }

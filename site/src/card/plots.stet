@@ -13,9 +13,9 @@ fn percent_over(jump: Jump) -> Int {
 
 fn caption(line: Line) -> Text { "Jump {line.number}: {words.commentary(line.entry)}" }
 
-// This is pinned on the mark of a jump that hit the wall, or an obstacle.
-view WallSign(line: Line, x: F64, y: F64) {
-  <path class="wall" class.borrowed={is_borrowed(line.entry.jump)} d="M{x} {y}m0-5l5 5l-5 5l-5-5z">
+// This is pinned on the mark of a jump that a wall or an obstacle stopped.
+view StopDiamond(line: Line, x: F64, y: F64) {
+  <path class="stop" class.borrowed={is_borrowed(line.entry.jump)} d="M{x} {y}m0-5l5 5l-5 5l-5-5z">
     <title>{caption(line)}</title>
   </path>
 }
@@ -49,7 +49,7 @@ pub view Distances(lines: [Line]) {
       <circle class="mark" class.borrowed={is_borrowed(jump)} cx={x} cy={y} r="3.2">
         <title>{caption(line)}</title>
       </circle>
-      if jump.is_stopped() { <WallSign line={line} x={x} y={y}/> }
+      if jump.is_stopped() { <StopDiamond line={line} x={x} y={y}/> }
     }
   </svg>
 }
@@ -81,7 +81,7 @@ pub view Errors(lines: [Line]) {
         <title>{caption(line)}</title>
       </path>
       if jump.is_stopped() {
-        <WallSign line={line} x={left + @bar_width / 2.0} y={top}/>
+        <StopDiamond line={line} x={left + @bar_width / 2.0} y={top}/>
       }
     }
   </svg>

@@ -153,14 +153,14 @@ fn expect_color(tab: BrowserTab, mark: Str, entry: Entry) {
 }
 
 // A mark has a diamond in its own color, centered on (x, y), exactly when something stopped her.
-fn expect_wall_sign(tab: BrowserTab, mark: Str, flight: Flight, x: F64, y: Str) {
-  sign = "{mark} + .wall"
-  expect tab.count(css(sign)) == if flight.is_stopped() { 1 } else { 0 }
+fn expect_stop_diamond(tab: BrowserTab, mark: Str, flight: Flight, x: F64, y: Str) {
+  diamond = "{mark} + .stop"
+  expect tab.count(css(diamond)) == if flight.is_stopped() { 1 } else { 0 }
   if not flight.is_stopped() { return }
-  path = attributes(tab, sign, ["d"])
+  path = attributes(tab, diamond, ["d"])
   (left, top) = path[1..].cut('m').0.cut(' ')
   expect is_near(left, x, 0.001) and top == y
-  expect_color(tab, sign, flight.entry)
+  expect_color(tab, diamond, flight.entry)
 }
 
 // A centimeter is 0.32 units on both axes.
@@ -172,7 +172,7 @@ fn expect_distances(tab: BrowserTab, plot: Str, flights: [Flight]) {
     expect is_near(x, F64(centimeters(jump.takeoff, jump.intended)) * 0.32, 0.001)
     expect is_near(y, F64(centimeters(jump.takeoff, flight.end)) * -0.32, 0.001)
     expect_color(tab, mark, flight.entry)
-    expect_wall_sign(tab, mark, flight, x.to_float() else 0.0, y)
+    expect_stop_diamond(tab, mark, flight, x.to_float() else 0.0, y)
   }
 }
 
@@ -188,7 +188,13 @@ fn expect_errors(tab: BrowserTab, plot: Str, flights: [Flight]) {
     expect is_near(left, F64(i) * 170.0 / F64(flights.size), 0.001)
     expect is_near(top else "", ((went - meant) * 100.0 / meant).round() * -1.3, 0.001)
     expect_color(tab, mark, entry)
-    expect_wall_sign(tab, mark, flight, (F64(i) + 0.3125) * 170.0 / F64(flights.size), top else "")
+    expect_stop_diamond(
+      tab,
+      mark,
+      flight,
+      (F64(i) + 0.3125) * 170.0 / F64(flights.size),
+      top else "",
+    )
   }
 }
 
@@ -222,12 +228,13 @@ test "a fall against the back wall has all of its cross on the floor plan" {
   expect is_within(tab.bounding_box(css(".plan .fall")), tab.bounding_box(css(".plan")))
 }
 
-test "the wall's signs stay inside their plots, from the first jump to the hundredth" {
+test "the diamonds stay inside their plots, from the first jump to the hundredth" {
   tab = resume(History { turns: [Turn.called_next] + List.filled(100, Turn.pointed(270, 900)) })
   tab.click("Report card")
   for plot in [".distances", ".errors"] {
     outline = tab.bounding_box(css(plot))
-    expect tab.bounding_boxes(css("{plot} .wall")).count(sign => is_within(sign, outline)) == 100
+    expect tab.bounding_boxes(css("{plot} .stop")).count(diamond => is_within(diamond, outline))
+      == 100
   }
 }
 

@@ -1,11 +1,11 @@
 import ../game
 import ./aim
 import ./apparatus { Apparatus }
-import ./barriers { Hindrance }
 import ./camera
 import ./cast { Cast }
 import ./chalk { PastJumps, Plan, Target }
 import ./interlude { Interlude }
+import ./obstacles { ObstacleDrawing }
 import ./picture
 import ./scenery { Scenery }
 
@@ -30,7 +30,7 @@ pub view Stage(on.report) {
         <Apparatus piece={piece} has_star={game.exam.has_star_on(piece)}/>
       }
       for i, obstacle in game.exam.layout().obstacles key i {
-        <Hindrance obstacle={obstacle} lane={game.stance.ground.y}/>
+        <ObstacleDrawing obstacle={obstacle} lane={game.stance.ground.y}/>
       }
       <PastJumps/>
       if game.is_listening and aim.spot is some(pointed) { <Plan pointed={pointed}/> }

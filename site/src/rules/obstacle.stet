@@ -4,13 +4,13 @@ import ./legs { Body }
 import ./spot { Spot }
 
 // `height` is that of a hurdle's top or a banner's lower edge, in centimeters.
-pub table Barrier | height: Int {
+pub table ObstacleKind | height: Int {
   hurdle          | 60
   banner          | 240
 }
 
 // It spans the gym from the back wall to the near side, `x` centimeters along.
-pub data Obstacle { kind: Barrier, x: Int }
+pub data Obstacle { kind: ObstacleKind, x: Int }
 
 // She was `by` centimeters too low for a hurdle, or too high for a banner.
 pub data Hit { obstacle: Obstacle, by: Int }

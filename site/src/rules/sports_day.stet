@@ -7,7 +7,7 @@ import random { Rng }
 import ./course { Course, CourseNumber, Kind, Layout, Piece, Round }
 import ./course { finish_mat, ordinary_test, start_mat }
 import ./legs { Body, misjudge }
-import ./obstacle { Barrier, Obstacle, first_hit }
+import ./obstacle { Obstacle, ObstacleKind, first_hit }
 import ./spot { Spot }
 
 // The course with this number, or the ordinary test if there's none.
@@ -75,43 +75,48 @@ const tries_for_each_jump = 80
 fn draft(round: Round, edit dice: Rng) -> Design? {
   var kinds: List<Kind> = [:hoop, :hoop, :hoop]
   if round == :charged { kinds.extend([:charged, :charged]) }
-  var barriers: List<Barrier?> = [:hurdle, :banner]
-  for _ in 0..dice.below(3) { barriers.push(Barrier.all[dice.below(2)]) }
-  (needed_kinds, needed_barriers) = (copy kinds, barriers.size)
+  var obstacle_kinds: List<ObstacleKind?> = [:hurdle, :banner]
+  for _ in 0..dice.below(3) { obstacle_kinds.push(ObstacleKind.all[dice.below(2)]) }
+  (needed_kinds, needed_obstacles) = (copy kinds, obstacle_kinds.size)
 
   while kinds.size < hand_size { kinds.push(plain_kind(edit dice)) }
-  while barriers.size < hand_size { barriers.push(none) }
+  while obstacle_kinds.size < hand_size { obstacle_kinds.push(none) }
   dice.shuffle(edit kinds)
-  dice.shuffle(edit barriers)
+  dice.shuffle(edit obstacle_kinds)
 
   var made = Design { pieces: [start_mat] }
   while not made.pieces.has(finish_mat) {
     kind = kinds.pop() else plain_kind(edit dice)
-    barrier = barriers.pop() else none
-    if not made.add_jump(kind, barrier, edit dice) { return none }
+    to_pass = obstacle_kinds.pop() else none
+    if not made.add_jump(kind, to_pass, edit dice) { return none }
   }
 
   is_whole = made.pieces.count(piece => needed_kinds.has(piece.kind)) == needed_kinds.size
-    and made.obstacles.size == needed_barriers
+    and made.obstacles.size == needed_obstacles
     and made.route.size >= hand_size
   if is_whole { made } else { none }
 }
 
 fn plain_kind(edit dice: Rng) -> Kind { plain_kinds[dice.below(plain_kinds.size)] }
 
-// Adds a piece of this kind, or the finish if she lands there. It's false if no try was any good.
-fn Design.add_jump(edit self, kind: Kind, barrier: Barrier?, edit dice: Rng) -> Bool {
+// Adds a piece of this kind, or the finish if she lands there, and any obstacle that she's
+// `to_pass` on the way. It's false if no try was any good.
+fn Design.add_jump(edit self, kind: Kind, to_pass: ObstacleKind?, edit dice: Rng) -> Bool {
   from = copy @pieces[@pieces.size - 1]
   for _ in 0..tries_for_each_jump {
-    takeoff = from.center.plus(off_center(from.kind, barrier, edit dice))
-    way = way_over(barrier, edit dice)
+    takeoff = from.center.plus(off_center(from.kind, to_pass, edit dice))
+    way = way_over(to_pass, edit dice)
     hop = Hop { takeoff, landing: takeoff.plus(way) }
-    center = hop.landing.plus(off_center(kind, barrier, edit dice))
+    center = hop.landing.plus(off_center(kind, to_pass, edit dice))
     to = if is_on(finish_mat, hop.landing, -inset) { finish_mat } else { Piece { kind, center } }
     if not (@has_room_for(to) and hop.is_easy(from, to)) { continue }
 
-    if barrier is some(over) {
-      obstacle = Obstacle { kind: over, x: takeoff.x + way.x * roll(edit dice, 25, 75) / 100 }
+    if to_pass is some(obstacle_kind) {
+      obstacle = Obstacle {
+        kind: obstacle_kind,
+        x: takeoff.x + way.x * roll(edit dice, 25, 75) / 100,
+      }
+
       is_apart = is_beside(to, obstacle) and @pieces.all(piece => is_beside(piece, obstacle))
       if not (is_apart and hop.is_sure_to_pass(obstacle)) { continue }
       @obstacles.push(obstacle)
@@ -134,9 +139,9 @@ const slip = 18
 const inset = 12
 
 // How far ahead of a piece's center she takes off, or behind it she lands. A banner needs the edge.
-fn off_center(kind: Kind, barrier: Barrier?, edit dice: Rng) -> Spot {
+fn off_center(kind: Kind, to_pass: ObstacleKind?, edit dice: Rng) -> Spot {
   (across, deep) = (kind.width / 2 - inset, kind.depth / 2 - inset)
-  if barrier is some(:banner) {
+  if to_pass is some(:banner) {
     return Spot { x: across, y: if kind.is_round { 0 } else { roll(edit dice, -deep, deep) } }
   }
 
@@ -144,9 +149,9 @@ fn off_center(kind: Kind, barrier: Barrier?, edit dice: Rng) -> Spot {
 }
 
 // None is too long for the tiny body, even if she takes off early.
-fn way_over(barrier: Barrier?, edit dice: Rng) -> Spot {
+fn way_over(to_pass: ObstacleKind?, edit dice: Rng) -> Spot {
   // The last of these is the least part of its length that goes along the gym.
-  (shortest, longest, least_percent) = match barrier {
+  (shortest, longest, least_percent) = match to_pass {
     some(:hurdle) => (285, 300, 75)
     some(:banner) => (100, 200, 80)
     none => (190, 300, 5)

@@ -60,7 +60,7 @@ test "every round of every course has what it should, and nothing touches" {
     expect pieces.filter(piece => piece.kind is :start | :finish) == [start_mat, finish_mat]
     expect pieces.count(piece => piece.kind == :hoop) == 3
     expect pieces.count(piece => piece.kind == :charged) == if at % 3 == 2 { 2 } else { 0 }
-    expect Barrier.all.all(kind => obstacles.any(obstacle => obstacle.kind == kind))
+    expect ObstacleKind.all.all(kind => obstacles.any(obstacle => obstacle.kind == kind))
     expect obstacles.size <= 4 and obstacles.all(obstacle => 338 < obstacle.x < 2132)
 
     boxes = pieces.map(bounds)

@@ -1,6 +1,6 @@
 // Hurdles and banners. The picture looks straight along them, so each is drawn turned a little, and
 // none is wide enough to cover a piece.
-import ../rules/obstacle { Barrier, Obstacle }
+import ../rules/obstacle { Obstacle, ObstacleKind }
 import ../rules/spot { Spot, gym_depth }
 import ../words
 import ./picture { project }
@@ -13,7 +13,7 @@ const section_slant = 13.0
 
 // `lane` is how far down the picture the runner's feet are. Each has a gauge in her lane, since
 // that's where its height can be seen against her.
-pub view Hindrance(obstacle: Obstacle, lane: F64) {
+pub view ObstacleDrawing(obstacle: Obstacle, lane: F64) {
   <g class="obstacle {obstacle.kind.name}" transform="translate({obstacle.x} 0)">
     <path class="tape" d="M0 {back}V{front}"/>
     match obstacle.kind {
@@ -41,7 +41,7 @@ view Hurdle(lane: F64) {
 
 // Its near end is `slant` lower in the picture than its middle, and its far end that much higher.
 view Section(slant: F64) {
-  (left, width, height) = (-half_width, half_width * 2.0, F64(Barrier.hurdle.height))
+  (left, width, height) = (-half_width, half_width * 2.0, F64(ObstacleKind.hurdle.height))
 
   <g transform="matrix(1 {slant / half_width} 0 1 0 0)">
     <path class="legs" d="M{left + 2.0} 0V{-height}M{-left - 2.0} 0V{-height}"/>
@@ -53,7 +53,7 @@ view Section(slant: F64) {
 // Only the cloth over her lane is drawn, since nearer ones would fill the gap that she passes
 // under. It's drawn upward from the tips of its hem.
 view Banner(lane: F64) {
-  hem = (lane - F64(Barrier.banner.height)).round_to(1)
+  hem = (lane - F64(ObstacleKind.banner.height)).round_to(1)
 
   <ellipse class="shade" cy={lane.round_to(1)} rx="26" ry="7"/>
   <g class="gauge" transform="translate(0 {hem})">
