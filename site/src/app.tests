@@ -1,7 +1,8 @@
 import test_tabs { css, open_tab }
 import ./boxes { is_within, window_of }
-import ./rules/course { Round, ordinary_test }
+import ./rules/course { Round }
 import ./rules/exam { Exam }
+import ./rules/ordinary { ordinary_test }
 import ./rules/players { play_clumsily }
 import ./rules/sports_day { course_for }
 import ./steps { begin, begin_course, cross, gym, measure, resume, settle, use_few_frames }

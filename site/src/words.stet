@@ -45,8 +45,10 @@ pub fn advice(habit: Legs, legs: Legs) -> Text {
 pub fn outcome(entry: Entry) -> Text {
   spec stop = entry.jump.stop
   claim (result == "Hit the wall") == (stop is some(:wall))
-  claim (result == "Hit the hurdle") == (stop is some(:obstacle(hit)) and hit.obstacle.kind == :hurdle)
-  claim (result == "Hit the banner") == (stop is some(:obstacle(hit)) and hit.obstacle.kind == :banner)
+  claim (result == "Hit the hurdle")
+    == (stop is some(:obstacle(hit)) and hit.obstacle.kind == :hurdle)
+  claim (result == "Hit the banner")
+    == (stop is some(:obstacle(hit)) and hit.obstacle.kind == :banner)
 
   if entry.jump.stopped_by() is some(thing) { return "Hit the {thing.name}" }
   kind = entry.surface else return "Fell on the floor"

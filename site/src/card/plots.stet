@@ -1,6 +1,8 @@
 // Three ways to plot one pupil's intended landings against her actual ones.
-import ../rules/course { Layout, Piece, Round }
+import ../rules/course { Round }
+import ../rules/layout { Layout }
 import ../rules/pair { Jump }
+import ../rules/piece { Piece }
 import ../rules/report { Line }
 import ../rules/spot { Spot, gym_depth, gym_length }
 import ../words

@@ -1,5 +1,5 @@
 // Each piece's top is drawn exactly where it can be landed on, and its side hangs below that.
-import ../rules/course { Kind, Piece }
+import ../rules/piece { Kind, Piece }
 import ./picture { foreshortening, project }
 import ./sides { corner_radius, rim_width, side_height }
 import ./sides { stack_border, stack_flare, stack_height, stack_inset }

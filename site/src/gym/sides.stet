@@ -1,6 +1,7 @@
 // A piece's side is drawn below its top, over what the rules take for floor. A player who points
 // at it means the piece.
-import ../rules/course { Kind, Layout, Piece }
+import ../rules/layout { Layout }
+import ../rules/piece { Kind, Piece }
 import ../rules/spot { Spot }
 import ./picture { Point, foreshortening, project }
 

@@ -1,10 +1,11 @@
 // The obstacle test. In each round the lanky body crosses the gym, and then the tiny one.
-import ./course {
-  Course, Kind, Layout, Piece, Round, no_obstacle_divides, ordinary_test, start_mat, starting_spot,
-}
+import ./course { Course, Round }
+import ./layout { Layout, no_obstacle_divides, start_mat, starting_spot }
 import ./legs { Body }
 import ./obstacle { is_first_hit }
+import ./ordinary { ordinary_test }
 import ./pair { Jump, Pair, Pupil }
+import ./piece { Kind, Piece }
 import ./spot { Spot }
 
 pub type Phase = lining_up | crossing | across

@@ -2,10 +2,12 @@
 import random { Rng }
 import ../gym/picture { project }
 import ../gym/sides { spot_meant }
-import ./course { CourseNumber, Layout, Piece, Round }
+import ./course { CourseNumber, Round }
 import ./exam { Exam }
+import ./layout { Layout }
 import ./legs { Body }
 import ./pair { Pair }
+import ./piece { Piece }
 import ./route_player { hop_from, is_at_takeoff, is_safe_jump, point_along, point_for }
 import ./route_player { route_of, slips }
 import ./sports_day { Hop, course_for, design }

@@ -5,8 +5,8 @@ import ./spot { Spot }
 
 // `height` is that of a hurdle's top or a banner's lower edge, in centimeters.
 pub table ObstacleKind | height: Int {
-  hurdle          | 60
-  banner          | 240
+  hurdle               | 60
+  banner               | 240
 }
 
 // It spans the gym from the back wall to the near side, `x` centimeters along.

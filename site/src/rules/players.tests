@@ -1,8 +1,9 @@
 // A practiced player, a clumsy one and a wild one, for tests that have to get across the gym.
 import random
-import ./course { CourseNumber, Kind, Piece }
+import ./course { CourseNumber }
 import ./exam { Exam }
 import ./history { History }
+import ./piece { Kind, Piece }
 import ./route_player { point_along, route_of }
 import ./sports_day { course_for }
 import ./spot { Spot }

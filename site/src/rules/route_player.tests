@@ -3,10 +3,11 @@
 // each aim read as the page reads it.
 import ../gym/picture { project }
 import ../gym/sides { spot_meant }
-import ./course { Layout, Piece }
 import ./exam { Exam }
+import ./layout { Layout }
 import ./legs { Body }
 import ./pair { Pair }
+import ./piece { Piece }
 import ./sports_day { Hop, design }
 import ./spot { Spot }
 

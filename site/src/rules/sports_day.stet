@@ -4,10 +4,12 @@
 // Friends compare cards by number, and a saved game has only its number and its turns. So any
 // change to these figures, or to the order in which the dice are thrown, would rewrite their games.
 import random { Rng }
-import ./course { Course, CourseNumber, Kind, Layout, Piece, Round }
-import ./course { finish_mat, ordinary_test, start_mat }
+import ./course { Course, CourseNumber, Round }
+import ./layout { Layout, finish_mat, start_mat }
 import ./legs { Body, misjudge }
 import ./obstacle { Obstacle, ObstacleKind, first_hit }
+import ./ordinary { ordinary_test }
+import ./piece { Kind, Piece }
 import ./spot { Spot }
 
 // The course with this number, or the ordinary test if there's none.

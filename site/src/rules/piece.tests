@@ -1,12 +1,12 @@
 test "a mat has corners and a hoop doesn't, and toes may hang over either" {
-  mat = piece(:mat, 0, 0)
+  mat = Piece(:mat, 0, 0)
   expect mat.holds(Spot { x: 108, y: -103 }) and not mat.holds(Spot { x: 109 })
-  hoop = piece(:hoop, 0, 0)
+  hoop = Piece(:hoop, 0, 0)
   expect hoop.holds(Spot { x: 63 }) and not hoop.holds(Spot { x: 50, y: 50 })
 }
 
 test "a run stops at the edge" {
-  mat = piece(:mat, 0, 0)
+  mat = Piece(:mat, 0, 0)
   expect mat.end_of_run(Spot {}, Spot { x: 70, y: 10 }) == Spot { x: 70, y: 10 }
   expect mat.end_of_run(Spot {}, Spot { x: 200 }) == Spot { x: 105 }
 }
@@ -14,7 +14,7 @@ test "a run stops at the edge" {
 test "a run that's too long ends on its line and near the edge, whatever the piece or direction" (
   kind: Kind,
 ) {
-  (ground, from) = (piece(kind, 1000, 300), Spot { x: 1020, y: 285 })
+  (ground, from) = (Piece(kind, 1000, 300), Spot { x: 1020, y: 285 })
   length = each(260, 500)
   for degrees in 0..360 by 5 {
     angle = F64(degrees).to_radians()
@@ -31,17 +31,8 @@ fn heading(angle: F64, length: Int) -> Spot {
   Spot { x: x.round().to_int_clamped(), y: y.round().to_int_clamped() }
 }
 
-test "no pieces overlap" (round: Round) {
-  pieces = ordinary_test.layout(round).pieces
-  for x in 0..spot.gym_length by 10 {
-    for y in 0..spot.gym_depth by 10 {
-      expect pieces.count(piece => piece.holds(Spot { x, y })) <= 1
-    }
-  }
-}
-
 test "no spot of a top is nearer than the one that's found" (kind: Kind, x: i8, y: u8) {
-  (shape, spot) = (piece(kind, 1000, 300), Spot { x: 1000 + Int(x), y: 300 + Int(y) })
+  (shape, spot) = (Piece(kind, 1000, 300), Spot { x: 1000 + Int(x), y: 300 + Int(y) })
   var least = Int.max_value()
   for across in -kind.width / 2..=kind.width / 2 {
     var deep = min(Int(y), kind.depth / 2)
