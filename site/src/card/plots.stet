@@ -156,9 +156,11 @@ pub view FloorPlan(round: Round, layout: Layout, lines: [Line]) {
 }
 
 view Outline(piece: Piece) {
+  half = piece.kind.half_size()
+
   <rect
-    x={piece.center.x - piece.kind.width / 2}
-    y={piece.center.y - piece.kind.depth / 2}
+    x={piece.center.x - half.x}
+    y={piece.center.y - half.y}
     width={piece.kind.width}
     height={piece.kind.depth}
     rx={if piece.kind.is_round { piece.kind.width } else { 16 }}

@@ -19,12 +19,12 @@ fn is_sound(pieces: [Piece], obstacles: [Obstacle]) -> Bool {
 }
 
 fn is_clear_of_walls(piece: Piece) -> Bool {
-  (across, deep) = (piece.kind.width / 2 + toehold, piece.kind.depth / 2 + toehold)
-  across < piece.center.x < gym_length - across and deep < piece.center.y < gym_depth - deep
+  half = piece.kind.half_size(border: toehold)
+  half.x < piece.center.x < gym_length - half.x and half.y < piece.center.y < gym_depth - half.y
 }
 
 fn is_clear_of(piece: Piece, obstacle: Obstacle) -> Bool {
-  obstacle.distance_from(piece.center) > piece.kind.width / 2 + toehold
+  obstacle.distance_from(piece.center) > piece.kind.half_size(border: toehold).x
 }
 
 pub fn Layout.new(take pieces: List<Piece>, take obstacles: List<Obstacle>) -> Layout {
@@ -58,5 +58,5 @@ pub proof fn no_obstacle_divides(layout: Layout, piece: Piece, spot: Spot) {
     spot.x != obstacle.x and (spot.x < obstacle.x) == (piece.center.x < obstacle.x)
   }
 
-  prove (spot.x - piece.center.x).abs() <= piece.kind.width / 2 + toehold
+  prove (spot.x - piece.center.x).abs() <= piece.kind.half_size(border: toehold).x
 }

@@ -13,6 +13,11 @@ pub table Kind | noun: Str      | width: Int | depth: Int | is_round: Bool {
   charged      | "charged mat"  | 190        | 190        | true
 }
 
+// From its center to its edges, along the gym and across it, with a border this wide around it.
+pub fn Kind.half_size(self, border: Int = 0) -> Spot {
+  Spot { x: @width / 2 + border, y: @depth / 2 + border }
+}
+
 pub data Piece { kind: Kind, center: Spot }
 
 pub fn Piece.new(kind: Kind, x: Int, y: Int) -> Piece { Piece { kind, center: Spot { x, y } } }
@@ -27,13 +32,18 @@ pub fn Piece.holds(self, spot: Spot) -> Bool {
   claim if @kind.covers(off_x, off_y, 0) { result }
   claim if result { @kind.covers(off_x, off_y, 8) }
 
-  way = @center.way_to(spot)
-  (across, deep) = (@kind.width / 2 + toehold, @kind.depth / 2 + toehold)
-  if @kind.is_round { return way.x * way.x + way.y * way.y <= across * across }
-  way.x.abs() <= across and way.y.abs() <= deep
+  @reaches(spot, toehold)
 }
 
-// Whether its top, with a border this wide, reaches a spot that far from its center.
+// Whether the spot is on its top, once that has been grown or shrunk by this border.
+pub fn Piece.reaches(self, spot: Spot, border: Int) -> Bool {
+  (way, half) = (@center.way_to(spot), @kind.half_size(border: border))
+  if @kind.is_round { return way.x * way.x + way.y * way.y <= half.x * half.x }
+  way.x.abs() <= half.x and way.y.abs() <= half.y
+}
+
+// Whether its top, with a border this wide, reaches a spot that far from its center. The claims
+// judge `reaches` and `half_size` by this, so it mustn't use them.
 spec fn Kind.covers(self, x: Int, y: Int, border: Int) -> Bool {
   (width, depth) = (@width + 2 * border, @depth + 2 * border)
   if @is_round { return 4 * (x * x + y * y) <= width * depth }
@@ -44,22 +54,23 @@ spec fn Kind.covers(self, x: Int, y: Int, border: Int) -> Bool {
 pub fn Piece.nearest_on_top(self, spot: Spot) -> Spot {
   claim @holds(result)
 
-  way = @center.way_to(spot)
-  (across, deep) = (@kind.width / 2, @kind.depth / 2)
+  (way, half) = (@center.way_to(spot), @kind.half_size())
   if not @kind.is_round {
-    return @center.plus(Spot { x: way.x.clamp(-across, across), y: way.y.clamp(-deep, deep) })
+    return @center.plus(Spot { x: way.x.clamp(-half.x, half.x), y: way.y.clamp(-half.y, half.y) })
   }
 
+  radius = half.x
+
   // The distance is rounded up, so that the spot is never past the edge.
-  distance = (max(way.x * way.x + way.y * way.y, across * across) - 1).isqrt() + 1
-  drawn_in = way.scaled(across, distance)
+  distance = (max(way.x * way.x + way.y * way.y, radius * radius) - 1).isqrt() + 1
+  drawn_in = way.scaled(radius, distance)
   prove way.x * way.x + way.y * way.y <= distance * distance
   proof stays_in_circle(
     way.x.abs(),
     way.y.abs(),
     drawn_in.x.abs(),
     drawn_in.y.abs(),
-    across,
+    radius,
     distance,
   )
   @center.plus(drawn_in)

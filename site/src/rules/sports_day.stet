@@ -110,7 +110,7 @@ fn Design.add_jump(edit self, kind: Kind, to_pass: ObstacleKind?, edit dice: Rng
     way = way_over(to_pass, edit dice)
     hop = Hop { takeoff, landing: takeoff.plus(way) }
     center = hop.landing.plus(off_center(kind, to_pass, edit dice))
-    to = if is_on(finish_mat, hop.landing, -inset) { finish_mat } else { Piece { kind, center } }
+    to = if finish_mat.reaches(hop.landing, -inset) { finish_mat } else { Piece { kind, center } }
     if not (@has_room_for(to) and hop.is_easy(from, to)) { continue }
 
     if to_pass is some(obstacle_kind) {
@@ -142,12 +142,12 @@ const inset = 12
 
 // How far ahead of a piece's center she takes off, or behind it she lands. A banner needs the edge.
 fn off_center(kind: Kind, to_pass: ObstacleKind?, edit dice: Rng) -> Spot {
-  (across, deep) = (kind.width / 2 - inset, kind.depth / 2 - inset)
+  half = kind.half_size(border: -inset)
   if to_pass is some(:banner) {
-    return Spot { x: across, y: if kind.is_round { 0 } else { roll(edit dice, -deep, deep) } }
+    return Spot { x: half.x, y: if kind.is_round { 0 } else { roll(edit dice, -half.y, half.y) } }
   }
 
-  Spot { x: roll(edit dice, -across / 2, across), y: roll(edit dice, -deep, deep) }
+  Spot { x: roll(edit dice, -half.x / 2, half.x), y: roll(edit dice, -half.y, half.y) }
 }
 
 // None is too long for the tiny body, even if she takes off early.
@@ -170,7 +170,8 @@ const back_limit = 85
 const front_limit = 515
 
 fn Design.has_room_for(self, next: Piece) -> Bool {
-  back_limit + next.kind.depth / 2 <= next.center.y <= front_limit - next.kind.depth / 2
+  half = next.kind.half_size()
+  back_limit + half.y <= next.center.y <= front_limit - half.y
     and @pieces.all(piece => piece.center.x < next.center.x and are_apart(piece, next))
     and @obstacles.all(obstacle => is_beside(next, obstacle))
     and (next == finish_mat
@@ -180,31 +181,23 @@ fn Design.has_room_for(self, next: Piece) -> Bool {
 // A piece's side is drawn below its top, so they need more room across the gym than along it.
 fn are_apart(piece: Piece, other: Piece) -> Bool {
   way = piece.center.way_to(other.center)
-  way.x.abs() >= (piece.kind.width + other.kind.width) / 2 + 45
-    or way.y.abs() >= (piece.kind.depth + other.kind.depth) / 2 + 90
+  touching = piece.kind.half_size().plus(other.kind.half_size())
+  way.x.abs() >= touching.x + 45 or way.y.abs() >= touching.y + 90
 }
 
 // There's room to draw the obstacle without covering any of the piece.
 fn is_beside(piece: Piece, obstacle: Obstacle) -> Bool {
-  obstacle.distance_from(piece.center) >= piece.kind.width / 2 + 30
-}
-
-// Whether the spot is on its top, once that has been grown or shrunk by this border.
-fn is_on(piece: Piece, spot: Spot, border: Int) -> Bool {
-  way = piece.center.way_to(spot)
-  (across, deep) = (piece.kind.width / 2 + border, piece.kind.depth / 2 + border)
-  if piece.kind.is_round { return way.x * way.x + way.y * way.y <= across * across }
-  way.x.abs() <= across and way.y.abs() <= deep
+  obstacle.distance_from(piece.center) >= piece.kind.half_size(border: 30).x
 }
 
 fn Hop.is_easy(self, from: Piece, to: Piece) -> Bool {
   // In the wrong legs, the player has to aim wrong by about the reverse of her mistake. That spot
   // has to be in the picture, and well off her own piece, or she'd run.
   way = @takeoff.way_to(@landing)
-  is_on(from, @takeoff, -inset)
-    and is_on(to, @landing, -inset)
+  from.reaches(@takeoff, -inset)
+    and to.reaches(@landing, -inset)
     and @takeoff.plus(misjudge(way, Body.tiny.legs, Body.lanky.legs)).is_in_gym()
-    and not is_on(from, @takeoff.plus(misjudge(way, Body.lanky.legs, Body.tiny.legs)), 40)
+    and not from.reaches(@takeoff.plus(misjudge(way, Body.lanky.legs, Body.tiny.legs)), 40)
 }
 
 const slips: List<Spot> = [
