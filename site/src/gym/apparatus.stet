@@ -1,8 +1,8 @@
 // Each piece's top is drawn exactly where it can be landed on, and its side hangs below that.
 import ../rules/piece { Kind, Piece }
-import ./picture { foreshortening, project }
-import ./sides { corner_radius, rim_width, side_height }
-import ./sides { stack_border, stack_flare, stack_height, stack_inset }
+import ./picture { project }
+import ./shapes { corner_radius, radii, rim_width, side_height }
+import ./shapes { stack_border, stack_flare, stack_height, stack_inset }
 
 data Paint { top: Literal, side: Literal }
 
@@ -17,20 +17,19 @@ table paint_of(kind: Kind) -> Paint {
 }
 
 pub view Apparatus(piece: Piece, has_star: Bool) {
-  live paint = paint_of(piece.kind)
-  live rx = F64(piece.kind.width) / 2.0
-  live ry = F64(piece.kind.depth) / 2.0 * foreshortening
+  paint = paint_of(piece.kind)
+  (rx, ry) = radii(piece.kind)
 
   <g class="piece" data-kind={piece.kind.name} transform="translate({project(piece.center).svg()})">
     match piece.kind {
-      :bench => <BenchLegs rx={@rx} ry={@ry}/>
-      :vault => <VaultStack rx={@rx} ry={@ry}/>
+      :bench => <BenchLegs rx={rx} ry={ry}/>
+      :vault => <VaultStack rx={rx} ry={ry}/>
       else => {}
     }
     match piece.kind {
-      :hoop => <Hoop rx={@rx} ry={@ry} paint={@paint}/>
-      :drum | :charged => <Disc rx={@rx} ry={@ry} height={side_height(piece.kind)} paint={@paint}/>
-      else => <Slab rx={@rx} ry={@ry} height={side_height(piece.kind)} paint={@paint}/>
+      :hoop => <Hoop rx={rx} ry={ry} paint={paint}/>
+      :drum | :charged => <Disc rx={rx} ry={ry} height={side_height(piece.kind)} paint={paint}/>
+      else => <Slab rx={rx} ry={ry} height={side_height(piece.kind)} paint={paint}/>
     }
     match piece.kind {
       :start => <text class="lettering" y="74">"START"</text>

@@ -1,5 +1,6 @@
 import test_tabs { BrowserTab, css }
 import ../rules/history { History, Turn }
+import ../rules/piece { Kind }
 import ../rules/players { play_until_on }
 import ../rules/sports_day { course_for }
 import ../steps { attributes, begin, feet, gym, hover, measure, resume, send, settle }

@@ -26,6 +26,8 @@ pub view Stage(on.report) {
       on.pointercancel={aim.cancel(event)}
     >
       <Scenery/>
+      // Keep these in the layout's order. Where two overlap, `piece_shown` in sides.stet takes the
+      // later one to be on top, and that decides whether an aim there is a run or a jump.
       for i, piece in game.exam.layout().pieces key i {
         <Apparatus piece={piece} has_star={game.exam.has_star_on(piece)}/>
       }
