@@ -42,7 +42,8 @@ pub fn advice(habit: Legs, legs: Legs) -> Text {
   "Point {distance} where you want her{ending}."
 }
 
-pub fn outcome(entry: Entry) -> Text {
+// The jump's Result, as the report card has it.
+pub fn result_of(entry: Entry) -> Text {
   spec stop = entry.jump.stop
   claim (result == "Hit the wall") == (stop is some(:wall))
   claim (result == "Hit the hurdle")
@@ -60,7 +61,7 @@ pub fn commentary(entry: Entry) -> Text {
   verb = if jump.is_stopped() { "would have gone" } else { "went" }
   detail = if jump.hit() is some(hit) { ", {shortfall(hit)}" } else { "" }
   "{jump.pupil.title} meant {meters(jump.intended_length())} and {verb} "
-    + "{meters(jump.unhindered_length())}. {outcome(entry)}{detail}."
+    + "{meters(jump.unhindered_length())}. {result_of(entry)}{detail}."
 }
 
 pub fn shortfall(hit: Hit) -> Text {

@@ -11,7 +11,7 @@ data Row {
   intended: Text,
   actual: Text,
   miss: Text,
-  outcome: Text,
+  result: Text,
 }
 
 Row is fields.Fields
@@ -25,7 +25,7 @@ fn row_for(line: Line) -> Row {
     intended: words.meters(jump.intended_length()),
     actual: words.meters(jump.actual_length()),
     miss: words.meters(jump.miss()),
-    outcome: words.outcome(line.entry),
+    result: words.result_of(line.entry),
   }
 }
 
@@ -38,7 +38,7 @@ pub view JumpLog(lines: [Line]) {
     data_table.column("intended", "Intended", sortable: false, numeric: true),
     data_table.column("actual", "Actual", sortable: false, numeric: true),
     data_table.column("miss", "Off by", sortable: false, numeric: true),
-    data_table.column("outcome", "Result", sortable: false),
+    data_table.column("result", "Result", sortable: false),
   ]
   live rows = lines.map(row_for)
   live table = data_table.table(@rows, row => "{row.number}", @columns)

@@ -4,6 +4,7 @@ import ../game
 import ./camera
 import ./double_click { Press }
 import ./picture { Point }
+import ./preview as previews { Preview, preview_of }
 import ./sides { spot_meant }
 
 // These are in the picture's units.
@@ -22,9 +23,16 @@ var current_hold: Hold? = none
 live preference = storage.slot("shows-landing", false, area: :tab)
 pub live shows_landing = @preference.value
 
-pub live spot = @pointer.map(point => {
+live spot = @pointer.map(point => {
   spot_meant(point + Point { x: camera.left }, game.exam.layout(), game.exam.footing)
 })
+
+// This is none unless the player is pointing at the gym, and she's ready to go.
+pub live preview: Preview? = if game.is_listening and @spot is some(pointed) {
+  preview_of(game.exam, pointed, @shows_landing)
+} else {
+  none
+}
 
 pub fn show_landing(is_shown: Bool) { @preference.set(is_shown) }
 

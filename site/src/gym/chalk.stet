@@ -1,11 +1,11 @@
 // The marks on the floor that help a player to aim.
 import ../game
 import ../rules/pair { Jump }
-import ../rules/spot { Spot }
-import ../words { meters, shortfall }
+import ./aim
 import ./camera
-import ./labels { Area, Frame }
-import ./picture { foreshortening, project }
+import ./labels { Label, Viewport }
+import ./picture { Point, foreshortening, project }
+import ./preview { Forecast }
 
 const jumps_shown = 3
 
@@ -25,67 +25,29 @@ pub view PastJumps() {
 }
 
 // What she has in mind for a jump. It's drawn behind the pupils.
-pub view Plan(pointed: Spot) {
-  live move = game.exam.foresee(pointed)
-
-  if @move is :leap(entry) {
+pub view Plan() {
+  if aim.preview is some(preview) and preview.jump is some(jump) {
     <g class={game.exam.pupil().name}>
-      <Path jump={entry.jump}/>
-      if entry.jump.intended != pointed { <Reach jump={entry.jump}/> }
+      <Path jump={jump}/>
+      if preview.is_flat_out { <Reach jump={jump}/> }
     </g>
   }
 }
 
-// Where she comes down, and what to say if an obstacle stops her.
-data Outcome { spot: Spot, is_safe: Bool, warning: Text? = none }
-
 // This has words to be read, so it's drawn in front of everything.
-pub view Target(pointed: Spot, shows_landing: Bool) {
-  live move = game.exam.foresee(pointed)
-
-  match @move {
-    :run(run) => {
-      outcome = Outcome { spot: run.to, is_safe: true }
-      <Marks target={pointed} label="Run" outcome={if shows_landing { outcome } else { none }}/>
-    }
-    :leap(entry) => {
-      jump = entry.jump
-      verb = if jump.intended == pointed { "Jump" } else { "Flat out:" }
-      warning = jump.hit().map(shortfall)
-      outcome = Outcome { spot: jump.actual, is_safe: entry.surface is not none, warning }
-      <Marks
-        target={jump.intended}
-        label="{verb} {meters(jump.intended_length())}"
-        outcome={if shows_landing { outcome } else { none }}
-      />
-    }
+pub view Target() {
+  if aim.preview is some(preview) {
+    labels = Viewport { left: camera.left, width: camera.width }.place_labels(preview)
+    <g class={game.exam.pupil().name}>
+      if preview.forecast is some(forecast) { <ForecastMark forecast={forecast}/> }
+      <Reticle at={preview.target} label={labels.target}/>
+      if labels.warning is some(warning) {
+        <text class="warning" x={warning.baseline().x} y={warning.baseline().y}>
+          {warning.text}
+        </text>
+      }
+    </g>
   }
-}
-
-view Marks(target: Spot, label: Str, outcome: Outcome?) {
-  live frame = Frame { left: camera.left, width: camera.width }
-  live mark = outcome.map(foreseen => project(foreseen.spot))
-  live warning: Area? = if @mark is some(at) and outcome?.warning is some(text) {
-    @frame.place_warning(text, at)
-  } else {
-    none
-  }
-
-  <g class={game.exam.pupil().name}>
-    if outcome is some(foreseen) {
-      <Forecast spot={foreseen.spot} is_safe={foreseen.is_safe}/>
-    }
-    <Reticle
-      spot={target}
-      label={label}
-      area={@frame.place_label(label, project(target), @mark, @warning)}
-    />
-    if @warning is some(area) {
-      <text class="warning" x={area.baseline().x} y={area.baseline().y}>
-        {outcome?.warning else ""}
-      </text>
-    }
-  </g>
 }
 
 // The arc that she has in mind.
@@ -103,22 +65,22 @@ view Reach(jump: Jump) {
   <ellipse class="reach" cx={center.x} cy={center.y} rx={radius} ry={radius * foreshortening}/>
 }
 
-view Reticle(spot: Spot, label: Str, area: Area) {
-  offset = area.baseline() - project(spot)
+view Reticle(at: Point, label: Label) {
+  offset = label.baseline() - at
 
-  <g class="reticle" transform="translate({project(spot).svg()})">
+  <g class="reticle" transform="translate({at.svg()})">
     <ellipse class="halo" rx="22" ry="13"/>
     <ellipse rx="22" ry="13"/>
     <circle r="1.5"/>
-    <text x={offset.x} y={offset.y}>{label}</text>
+    <text x={offset.x} y={offset.y}>{label.text}</text>
   </g>
 }
 
-view Forecast(spot: Spot, is_safe: Bool) {
-  <g class="forecast" transform="translate({project(spot).svg()})">
-    <ellipse rx="24" ry="15" fill={if is_safe { "#1f7a37" } else { "#2d2438" }}/>
+view ForecastMark(forecast: Forecast) {
+  <g class="forecast" transform="translate({forecast.mark.svg()})">
+    <ellipse rx="24" ry="15" fill={if forecast.is_safe { "#1f7a37" } else { "#2d2438" }}/>
     <text y="7">
-      if is_safe { "✓" } else { "✕" }
+      if forecast.is_safe { "✓" } else { "✕" }
     </text>
   </g>
 }

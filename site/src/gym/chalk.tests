@@ -1,5 +1,6 @@
 import test_tabs { BrowserTab, css, open_tab }
 import ../boxes { is_within }
+import ../rules/spot { Spot }
 import ../steps { attributes, begin, gym, hover, send, swap_bodies, view_box }
 
 with test_tabs

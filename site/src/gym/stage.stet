@@ -35,11 +35,9 @@ pub view Stage(on.report) {
         <ObstacleDrawing obstacle={obstacle} lane={game.stance.ground.y}/>
       }
       <PastJumps/>
-      if game.is_listening and aim.spot is some(pointed) { <Plan pointed={pointed}/> }
+      <Plan/>
       <Cast/>
-      if game.is_listening and aim.spot is some(pointed) {
-        <Target pointed={pointed} shows_landing={aim.shows_landing}/>
-      }
+      <Target/>
     </svg>
     // Starting over can put one card in another's place, and the key has it take the focus again.
     if game.is_between_crossings {
