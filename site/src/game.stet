@@ -55,10 +55,25 @@ pub fn choose(take next: Choice) {
   (@exam, @choice) = (@saved.value.replay(), next)
 }
 
-pub action call_next() {
+pub type Answer = accepted | refused
+
+// Calls the next runner, unless the opening card has a number that's no course's.
+pub fn try_to_go_on() -> Answer {
+  @choice = @choice.after_trying()
+  if @choice.is_refused() {
+    // Like any other move, this brings a page that has fallen behind up to date.
+    _ = catch_up()
+    return :refused
+  }
+
+  call_next()
+  :accepted
+}
+
+action call_next() {
   skip if running
 
-  if catch_up() or @choice.is_refused() { return }
+  if catch_up() { return }
   @saved.change(it => it.turns.push(:called_next))
   was_swapped = @exam.pair.is_swapped
   @exam.call_next()
@@ -75,8 +90,11 @@ pub fn start_over() {
 fn show_saved() {
   make_move.stop()
   call_next.stop()
+
+  // An opening card that's already up remembers whether the player has tried to begin.
+  course = @saved.value.course
+  @choice = if @exam.phase == :lining_up { @choice.with_course(course) } else { choice_of(course) }
   (@exam, @act) = (@saved.value.replay(), :resting)
-  @choice = choice_of(@saved.value.course)
 }
 
 fn perform(script: List<Act>) {

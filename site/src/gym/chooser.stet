@@ -1,14 +1,8 @@
 // The part of the opening card where the player picks the ordinary test or a sports day.
 import ../game
-import ../rules/choice { Choice, choice_of }
 import ../rules/course { last_course }
 
-// `has_tried` is true once the player has tried to begin. Until then, a blank isn't a mistake,
-// unless a link left it so.
-pub view Chooser(has_tried: Bool) {
-  live is_wrong = game.choice.is_refused()
-    and (has_tried or game.choice.is_from_link or not game.choice.typed.is_empty())
-
+pub view Chooser() {
   <div class="row" role="radiogroup" aria-label="What to play">
     <Option label="Ordinary test" is_sports_day={false}/>
     <Option label="Sports day" is_sports_day={true}/>
@@ -26,17 +20,20 @@ pub view Chooser(has_tried: Bool) {
           inputmode="numeric"
           autocomplete="off"
           placeholder="1–{last_course}"
-          aria-invalid={@is_wrong}
+          aria-invalid={game.choice.shows_refusal()}
           aria-describedby="obstacles"
           value={game.choice.typed}
-          on.input={game.choose(Choice { is_sports_day: true, typed: value })}
+          on.input={game.choose(game.choice.with_typed(value))}
         />
       </label>
-      <button type="button" on.click={game.choose(choice_of(1 + Random.below(last_course)))}>
+      <button
+        type="button"
+        on.click={game.choose(game.choice.with_course(1 + Random.below(last_course)))}
+      >
         "Surprise me"
       </button>
     </div>
-    if @is_wrong {
+    if game.choice.shows_refusal() {
       <p role="alert">"Type a whole number from 1 to {last_course}."</p>
     }
   }
@@ -48,7 +45,7 @@ view Option(label: Str, is_sports_day: Bool) {
       type="radio"
       name="event"
       checked={game.choice.is_sports_day == is_sports_day}
-      on.change={game.choose(Choice { ..game.choice, is_sports_day })}
+      on.change={game.choose(game.choice.with_sports_day(is_sports_day))}
     />
     {label}
   </label>

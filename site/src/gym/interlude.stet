@@ -54,7 +54,6 @@ fn caption_after(round: Round, runner: Body) -> Caption {
 }
 
 pub view Interlude(on.report) {
-  var has_tried = false
   live is_opening = game.exam.phase == :lining_up
   live caption = if @is_opening {
     opening
@@ -71,9 +70,11 @@ pub view Interlude(on.report) {
   }
 
   fn go_on() {
-    @has_tried = true
-    if game.choice.is_refused() { Window.focus("course-number") }
-    if game.exam.is_over() { on.report() } else { game.call_next() }
+    if game.exam.is_over() {
+      on.report()
+    } else if game.try_to_go_on() is :refused {
+      Window.focus("course-number")
+    }
   }
 
   <form
@@ -84,7 +85,7 @@ pub view Interlude(on.report) {
   >
     <h2>{@caption.title}</h2>
     <p id="story">{@caption.story}</p>
-    if @is_opening { <Chooser has_tried={@has_tried}/> }
+    if @is_opening { <Chooser/> }
     if game.exam.is_over() and game.exam.course.number is none {
       <p>"For real obstacles, play again and choose sports day."</p>
     }
