@@ -5,7 +5,7 @@ import ./card/report_card { ReportCard }
 import ./game
 import ./gym/sidelines { Sidelines }
 import ./gym/stage { Stage }
-import ./link
+import ./link { LinkFollower }
 import ./toolbar { Toolbar }
 
 with Copier = BrowserCopier {}
@@ -21,12 +21,6 @@ fn return_to_gym(event: KeyEvent) {
 view Page() {
   var shows_report = false
 
-  task follow_link {
-    restart on link.was_prerendered
-
-    await link.follow()
-  }
-
   <main on.keydown={return_to_gym(event)}>
     <header>
       <h1>"Borrowed " <span>"Legs"</span></h1>
@@ -37,6 +31,7 @@ view Page() {
     if @shows_report {
       <ReportCard of={game.exam} on.close={@shows_report = false}/>
     }
+    <LinkFollower/>
     <dialog.ConfirmDialog/>
     <tooltips.Tooltips/>
   </main>

@@ -1,21 +1,8 @@
 import icons { Icon }
-import widgets/dialog
 import ./game
 import ./gym/aim
 import ./sound
-
-pub action start_over() {
-  skip if running
-
-  await offer_to_start_over("Start over?")
-}
-
-pub fn offer_to_start_over(question: Str) {
-  detail = "This tears up the report card, and both pupils forget what they’ve learned."
-  if await dialog.confirm(question, detail: detail, accept: "Tear it up", is_destructive: true) {
-    game.start_over()
-  }
-}
+import ./starting_over
 
 pub view Toolbar(on.report) {
   <label>
@@ -42,7 +29,7 @@ pub view Toolbar(on.report) {
     aria-label="Start over"
     data-tip="Start over"
     disabled={game.exam.phase == :lining_up}
-    on.click={start_over()}
+    on.click={starting_over.ask()}
   >
     <Icon name={icons.rotate_ccw}/>
   </button>

@@ -2,7 +2,7 @@
 import ../game
 import ../rules/course { Round }
 import ../rules/legs { Body }
-import ../toolbar
+import ../starting_over
 import ./chooser { Chooser }
 
 data Caption { title: Text, story: Text, button: Text }
@@ -92,7 +92,7 @@ pub view Interlude(on.report) {
     <div class="row">
       <button class="primary" autofocus aria-describedby="story">{@caption.button}</button>
       if game.exam.is_over() {
-        <button type="button" on.click={toolbar.start_over()}>"Play again"</button>
+        <button type="button" on.click={starting_over.ask()}>"Play again"</button>
       }
     </div>
   </form>
