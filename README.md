@@ -222,7 +222,7 @@ three rounds, swaps, learning and grades, on a numbered course.
   scroll to "Swap bodies". Enter presses it from there. Each crossing begins with the whole gym in
   view.
 - On a phone that's held sideways, and for the later story cards, the page scrolls to the card's
-  button.
+  button as the card comes up. A link's course is filled in after that, and may push it lower.
 - In a window under about 840 px wide, each row of "Every jump" becomes a card that names its facts,
   so at the usual text size nothing scrolls sideways from 320 px up. The plots' labels are never
   under 10 px at those widths.

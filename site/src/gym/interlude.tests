@@ -1,7 +1,7 @@
 import test_tabs { BrowserTab, css }
 import ../boxes { is_within, window_of }
 import ../rules/players { play_clumsily }
-import ../steps { gym, load, open_phone, save, settle, use_few_frames }
+import ../steps { gym, load, open_phone, save, send, settle, use_few_frames }
 
 with test_tabs
 
@@ -76,6 +76,29 @@ test "however the opening card comes up on an upright phone, the page is at its 
     expect is_within(tab.bounding_box(gym()), window_of(width, height))
     expect tab.is_focused("Swap bodies")
   }
+}
+
+fn expect_scrolled_to(tab: BrowserTab, button: Str, width: Int, height: Int) {
+  expect is_within(tab.bounding_box(button), window_of(width, height))
+  expect tab.bounding_box(css("html")).y < 0.0
+}
+
+test "a sideways phone scrolls to the opening card's button" {
+  tab = open_phone(568, 320)
+  use_few_frames(tab)
+  settle()
+  expect_scrolled_to(tab, "Swap bodies", 568, 320)
+}
+
+test "a later story card scrolls to its button as it comes up, even on an upright phone" {
+  set_time_limit(120s)
+  var game = play_clumsily(1).history
+  some(:pointed(x, y)) = game.turns.pop() else panic("a crossing ends with a jump")
+  tab = open_phone(320, 480)
+  load(tab, game)
+  settle()
+  send(tab, x, y)
+  expect_scrolled_to(tab, "Next runner", 320, 480)
 }
 
 test "however far the page has been scrolled, each crossing begins with the whole gym in view" {
